@@ -1,0 +1,24 @@
+# Notes
+
+## Open questions about the spec
+- **Is a command queued if the client's own copy refuses it?** Here it isn't. The user is told why
+  at once, and the server never sees it.
+- **What if a pending command no longer works when it's replayed?** Here it has no effect on the
+  view, but stays pending, since the server has the last word and may yet accept it.
+- **Does the server decide a withdrawn command?** Here it does, once, like any other. The client
+  tells its user as soon as it hears of the rejection, and goes on sending the command until the
+  server has recorded it as withdrawn too.
+- **What depends on a creation?** Here, a command that names the project or task that it would have
+  made, and whatever depends on that command in turn. It isn't pointed at someone else's project or
+  task of the same name.
+
+## Rules that must always hold
+1. My screen is the last state that I had from the server, with my pending commands replayed on it
+   in the order that I gave them.
+2. The server decides each of my commands exactly once, in the order that I gave them, whatever is
+   lost, repeated or delayed, and whoever crashes.
+3. If something that I created is rejected, the commands that I built on it are withdrawn, no
+   others are, and I'm told of them together with the rejection.
+4. I hear how each of my commands ended exactly once, and with the reason if it was rejected.
+5. Nobody takes or deletes a task that's assigned to me, and no task is left without its project.
+6. Once messages get through again, everyone sees the same list as the server.
