@@ -1,0 +1,141 @@
+// The project list, and what each command does to it. The server and the clients share these rules.
+import ./commands { Command, Id }
+
+pub type Status = unclaimed | assigned(Text) | done(Text)
+pub data Task { project: Id, title: Text, status: Status }
+
+pub data Board {
+  projects: Map<Id, Text> = Map(),  // Each project's name.
+  tasks: Map<Id, Task> = Map(),
+}
+
+// What a command did. A patch carries these, so a client never has to judge others' commands.
+pub type Change = put_project(Id, Text) | remove_project(Id) | put_task(Id, Task) | remove_task(Id)
+
+pub type Reason =
+  | no_project
+  | no_task
+  | name_taken(Text)
+  | title_taken(Text)
+  | has_tasks
+  | not_assigned
+  | assigned_to(Text)
+  | finished_by(Text)
+
+pub Reason is Shown {
+  fn text(self) -> Text {
+    match self {
+      :no_project => "the project doesn't exist"
+      :no_task => "the task doesn't exist"
+      :name_taken(name) => "there's already a project called {name}"
+      :title_taken(title) => "the project already has a task called {title}"
+      :has_tasks => "the project still has tasks"
+      :not_assigned => "the task isn't assigned to anyone"
+      :assigned_to(person) => "the task is assigned to {person}"
+      :finished_by(person) => "the task was finished by {person}"
+    }
+  }
+}
+
+pub type Ruling = allowed(Change) | refused(Reason)
+
+// Runs the command with this id, if the board allows it.
+pub fn Board.run(edit self, id: Id, command: Command) -> ignorable Ruling {
+  claim if result is :refused(_) { identical(self, old self) }
+
+  // A task is assigned if, and only if, it's unclaimed.
+  claim if command is :assign(target, person) {
+    if (old @tasks).get(target)?.status == :unclaimed {
+      result is :allowed(_) and @tasks.get(target)?.status == :assigned(person)
+    } else {
+      result is :refused(_)
+    }
+  }
+
+  // Nobody else can take or delete a task that's assigned to someone, given that ids aren't reused.
+  claim every target, task in old @tasks {
+    if task.status is :assigned(person) and person != id.author and target != id {
+      @tasks.get(target)?.status == :assigned(person)
+    }
+  }
+
+  claim if has_no_orphans(old self) { has_no_orphans(self) }
+
+  ruling = @ruling(id, command)
+  if ruling is :allowed(change) { @apply(change) }
+  ruling
+}
+
+spec fn has_no_orphans(board: Board) -> Bool {
+  every _, task in board.tasks { board.projects.has(task.project) }
+}
+
+// Says what the command with this id would do to the board, or why it can't be done.
+pub fn Board.ruling(self, id: Id, command: Command) -> Ruling {
+  match command {
+    :create_project(name) => {
+      if @projects.any((_, other) => other == name) { return :refused(:name_taken(name)) }
+      :allowed(:put_project(id, name))
+    }
+    :delete_project(project) => {
+      if not @projects.has(project) { return :refused(:no_project) }
+      if @tasks.any((_, task) => task.project == project) { return :refused(:has_tasks) }
+      :allowed(:remove_project(project))
+    }
+    :add_task(project, title) => @placing(id, Task { project, title, status: :unclaimed })
+    :assign(target, person) => {
+      task = @tasks.get(target) else return :refused(:no_task)
+      if task.status is not :unclaimed { return :refused(task.status.as_reason()) }
+      :allowed(:put_task(target, Task { ..task, status: :assigned(person) }))
+    }
+    :release(target) => @ending_assignment(target, id.author, :unclaimed)
+    :finish(target) => @ending_assignment(target, id.author, :done(id.author))
+    :move(target, project) => {
+      task = @tasks.get(target) else return :refused(:no_task)
+      @placing(target, Task { ..task, project })
+    }
+    :delete_task(target) => {
+      task = @tasks.get(target) else return :refused(:no_task)
+      if task.status is :assigned(person) and person != id.author {
+        return :refused(:assigned_to(person))
+      }
+
+      :allowed(:remove_task(target))
+    }
+  }
+}
+
+// The ruling on putting a task into the project that it names.
+fn Board.placing(self, id: Id, task: Task) -> Ruling {
+  if not @projects.has(task.project) { return :refused(:no_project) }
+  if @tasks.any((_, other) => other.title == task.title and other.project == task.project) {
+    return :refused(:title_taken(task.title))
+  }
+
+  :allowed(:put_task(id, task))
+}
+
+// The ruling on releasing or finishing a task, which only its assignee may do.
+fn Board.ending_assignment(self, id: Id, author: Str, status: Status) -> Ruling {
+  task = @tasks.get(id) else return :refused(:no_task)
+  if task.status != :assigned(author) { return :refused(task.status.as_reason()) }
+  :allowed(:put_task(id, Task { ..task, status }))
+}
+
+// The reason to give when a command needed the task to have some other status.
+fn Status.as_reason(self) -> Reason {
+  match self {
+    :unclaimed => :not_assigned
+    :assigned(person) => :assigned_to(person)
+    :done(person) => :finished_by(person)
+  }
+}
+
+pub fn Board.apply(edit self, change: Change) {
+  match change {
+    :put_project(id, name) => @projects[id] = name
+    :remove_project(id) => @projects.swap_remove(id)
+    :put_task(id, task) => @tasks[id] = task
+    :remove_task(id) => @tasks.swap_remove(id)
+  }
+}

@@ -1,0 +1,86 @@
+const launch = Id { author: "ann", number: 1 }
+const website = Id { author: "ann", number: 2 }
+const docs = Id { author: "ann", number: 3 }
+const unknown = Id { author: "ann", number: 4 }
+
+// Two projects, with one task in the first.
+fn sample(status: Status = :unclaimed) -> Board {
+  Board {
+    projects: Map.of_pairs([(launch, "Launch"), (website, "Website")]),
+    tasks: Map.of_pairs([(docs, Task { project: launch, title: "Docs", status })]),
+  }
+}
+
+// Runs one of bob's commands, and returns the reason if it's refused.
+fn Board.attempt(edit self, command: Command, number: Int = 1) -> Reason? {
+  :refused(reason) = @run(Id { author: "bob", number }, command) else return none
+  reason
+}
+
+fn refusal(take board: Board, command: Command) -> Reason? { board.attempt(command) }
+
+test "a task is assigned only if it's unclaimed" {
+  var board = sample()
+  expect board.attempt(:assign(docs, "cy")) is none
+  expect board == sample(:assigned("cy"))
+  expect board.attempt(:assign(docs, each("bob", "cy"))) == :assigned_to("cy")
+  expect refusal(sample(:done("cy")), :assign(docs, "bob")) == :finished_by("cy")
+}
+
+test "only its assignee releases or finishes a task" {
+  command = each(Command.release(docs), Command.finish(docs))
+  expect refusal(sample(), command) == :not_assigned
+  expect refusal(sample(:assigned("cy")), command) == :assigned_to("cy")
+  expect refusal(sample(:done("bob")), command) == :finished_by("bob")
+
+  var board = sample(:assigned("bob"))
+  expect board.attempt(command) is none
+  expect board == sample(if command is :release(_) { :unclaimed } else { :done("bob") })
+}
+
+test "a task is deleted unless it's assigned to someone else" {
+  expect refusal(sample(:assigned("cy")), :delete_task(docs)) == :assigned_to("cy")
+  var board = sample(each(Status.unclaimed, Status.assigned("bob"), Status.done("cy")))
+  expect board.attempt(:delete_task(docs)) is none
+  expect board.tasks.is_empty()
+}
+
+test "only an empty project is deleted" {
+  var board = sample()
+  expect board.attempt(:delete_project(launch)) == :has_tasks
+  expect board.attempt(:delete_project(website)) is none
+  expect board.projects.keys() == [launch]
+}
+
+test "names are unique, and so are the titles in a project" {
+  var board = sample()
+  expect board.attempt(:create_project("Launch")) == :name_taken("Launch")
+  expect board.attempt(:add_task(launch, "Docs")) == :title_taken("Docs")
+  expect board.attempt(:create_project("Office"), 1) is none
+  expect board.attempt(:add_task(website, "Docs"), 2) is none
+  expect board.attempt(:move(docs, each(launch, website)), 3) == :title_taken("Docs")
+}
+
+test "a task keeps its assignee when it moves" {
+  var board = sample(:assigned("cy"))
+  expect board.attempt(:move(docs, website)) is none
+  expect board.tasks[docs] == Task { project: website, title: "Docs", status: :assigned("cy") }
+}
+
+test "a command that names something missing is refused" {
+  on_project: List<Command> = [
+    :delete_project(unknown),
+    :add_task(unknown, "Logo"),
+    :move(docs, unknown),
+  ]
+  for command in on_project { expect refusal(sample(), command) == :no_project }
+
+  on_task: List<Command> = [
+    :assign(unknown, "bob"),
+    :release(unknown),
+    :finish(unknown),
+    :move(unknown, launch),
+    :delete_task(unknown),
+  ]
+  for command in on_task { expect refusal(sample(), command) == :no_task }
+}

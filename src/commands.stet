@@ -1,0 +1,26 @@
+// The named commands that a user can give.
+
+// Identifies a command by who gave it, and its place among that person's commands, from 1. A
+// project or a task has the id of the command that created it, so a client can make one without
+// asking the server, and an id that a command names also says which creation it depends on.
+pub data Id { author: Text, number: Int }
+
+pub Id is Ordered
+
+pub Id is Shown {
+  fn text(self) -> Text { "{@author}#{@number}" }
+}
+
+pub type Command =
+  | create_project(name: Text)
+  | delete_project(project: Id)
+  | add_task(project: Id, title: Text)
+  | assign(task: Id, person: Text)
+  | release(task: Id)
+  | finish(task: Id)
+  | move(task: Id, project: Id)
+  | delete_task(task: Id)
+
+// A command as it's queued and sent. The label is how its user put it, which is kept because the
+// things that it names may be gone by the time that its verdict is explained.
+pub data Call { id: Id, command: Command, label: Text }
