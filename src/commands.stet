@@ -21,6 +21,16 @@ pub type Command =
   | move(task: Id, project: Id)
   | delete_task(task: Id)
 
+// Whether the command depends on one of these creations.
+pub fn Command.needs_any(self, creations: Set<Id>) -> Bool {
+  match self {
+    :create_project(_) => false
+    :delete_project(project) | :add_task(project, _) => creations.has(project)
+    :assign(task, _) | :release(task) | :finish(task) | :delete_task(task) => creations.has(task)
+    :move(task, project) => creations.has(task) or creations.has(project)
+  }
+}
+
 // A command as it's queued and sent. The label is how its user put it, which is kept because the
 // things that it names may be gone by the time that its verdict is explained.
 pub data Call { id: Id, command: Command, label: Text }

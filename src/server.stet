@@ -1,0 +1,111 @@
+// The server, which has the last word. All that it saves is a log of its decisions.
+import ./board { Board }
+import ./commands { Call, Id }
+import ./messages { Decision, Patch, Verdict, is_board_after }
+
+pub type Server {
+  pub readonly log: List<Decision> = [],
+
+  // These are in memory, and are worked out from the log after a crash.
+  pub readonly board: Board = Board {},
+  decided: Map<Text, Int> = Map(),  // How many of each client's commands have been decided.
+  failed: Set<Id> = Set(),          // The commands that were rejected or withdrawn.
+}
+  claim is_in_order(@log)
+  claim every author: Text { (@decided.get(author) else 0) == count_from(@log, author) }
+  claim is_board_after(@board, @log)
+  claim every id: Id { @failed.has(id) == has_failed(@log, id) }
+
+// What's left of a server that has crashed.
+pub type Disk { pub readonly log: List<Decision> }
+  claim is_in_order(@log)
+
+pub spec fn count_from(log: [Decision], author: Text) -> Int {
+  log.count(decision => decision.id.author == author)
+}
+
+// Each client's commands appear as 1, 2, 3 and so on, with no gaps and no repeats.
+pub spec fn is_in_order(log: [Decision]) -> Bool {
+  every at in 0..log.size {
+    log[at].id.number == count_from(log[..at], log[at].id.author) + 1
+  }
+}
+
+spec fn has_failed(log: [Decision], id: Id) -> Bool {
+  log.any(decision => decision.id == id and decision.verdict is not :accepted(_))
+}
+
+pub fn Server.new() -> Server { Server {} }
+
+// Decides a command if it's the next one from its client. An earlier one has been decided already,
+// and a later one has overtaken another, and will be sent again.
+pub fn Server.decide(edit self, call: Call) {
+  claim if call.id.number == count_from(old @log, call.id.author) + 1 {
+    @log.size == old @log.size + 1
+      and (old @log).is_prefix_of(@log)
+      and @log[old @log.size].id == call.id
+  } else {
+    identical(self, old self)
+  }
+
+  if call.id.number != (@decided.get(call.id.author) else 0) + 1 { return }
+
+  verdict: Verdict = if call.command.needs_any(@failed) {
+    :withdrawn
+  } else {
+    match @board.run(call.id, call.command) {
+      :allowed(change) => :accepted(change)
+      :refused(reason) => :rejected(reason)
+    }
+  }
+
+  if verdict is not :accepted(_) { @failed.add(call.id) }
+  @decided[call.id.author] = call.id.number
+  @log.push(Decision { id: call.id, verdict })
+}
+
+pub fn Server.patch_since(self, version: Size) -> Patch {
+  require version <= @log.size
+
+  Patch { from: version, decisions: copy @log[version..] }
+}
+
+pub fn Server.crash(self) -> Disk {
+  claim result.log == @log
+
+  Disk { log: @log }
+}
+
+pub fn Disk.restart(self) -> Server {
+  claim result.log == @log
+
+  var board = Board {}, decided = Map<Text, Int>(), failed = Set<Id>()
+  for at, decision in @log {
+    invariant every author: Text {
+      (decided.get(author) else 0) == count_from(@log[..at], author)
+    }
+
+    invariant is_board_after(board, @log[..at])
+    invariant every id: Id { failed.has(id) == has_failed(@log[..at], id) }
+
+    decided[decision.id.author] = decision.id.number
+    match decision.verdict {
+      :accepted(change) => board.apply(change)
+      :rejected(_) | :withdrawn => failed.add(decision.id)
+    }
+  }
+
+  Server { log: @log, board, decided, failed }
+}
+
+// No command is ever decided twice.
+pub proof fn decides_once(server: Server, first: Int, second: Int) {
+  require 0 <= first < second < server.log.size
+
+  claim server.log[first].id != server.log[second].id
+
+  spec log = server.log
+  spec author = log[first].id.author
+  prove log[..second] == log[..first] + [log[first]] + log[first + 1..second]
+  prove count_from(log[..second], author) > count_from(log[..first], author)
+}

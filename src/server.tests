@@ -1,0 +1,65 @@
+import ./helpers { ann, bob, call }
+
+fn Server.verdicts(self) -> List<Verdict> { @log.map(decision => decision.verdict) }
+
+// Each test runs both with and without a crash wherever this is called.
+fn Server.maybe_crash(edit self) {
+  if each(false, true) { self = @crash().restart() }
+}
+
+test "a command that arrives again isn't decided again" {
+  var server = Server()
+  server.decide(call(ann(1), :create_project("Launch")))
+  server.maybe_crash()
+  server.decide(call(ann(1), :create_project("Launch")))
+  expect server.verdicts() == [:accepted(:put_project(ann(1), "Launch"))]
+}
+
+test "a rejection stands even if the command would work by now" {
+  var server = Server()
+  server.decide(call(ann(1), :create_project("Launch")))
+  server.decide(call(bob(1), :create_project("Launch")))
+  server.maybe_crash()
+  server.decide(call(ann(2), :delete_project(ann(1))))
+  server.maybe_crash()
+  server.decide(call(bob(1), :create_project("Launch")))
+  expect server.log.map(decision => decision.id) == [ann(1), bob(1), ann(2)]
+  expect server.log[1].verdict == :rejected(:name_taken("Launch"))
+  expect server.board == Board {}
+}
+
+test "a command that overtakes another isn't decided until it's sent again" {
+  var server = Server()
+  server.decide(call(ann(2), :add_task(ann(1), "Docs")))
+  expect server.log.is_empty()
+  server.decide(call(ann(1), :create_project("Launch")))
+  server.maybe_crash()
+  server.decide(call(ann(2), :add_task(ann(1), "Docs")))
+  expect server.board.tasks.keys() == [ann(2)]
+}
+
+test "whatever is built on a rejected creation is withdrawn" {
+  var server = Server()
+  server.decide(call(ann(1), :create_project("Launch")))
+  server.decide(call(bob(1), :create_project("Launch")))
+  server.maybe_crash()
+  server.decide(call(bob(2), :add_task(bob(1), "Docs")))
+  server.maybe_crash()
+  server.decide(call(bob(3), :assign(bob(2), "bob")))
+  server.decide(call(bob(4), :create_project("Office")))
+  expect server.verdicts()[1..] == [
+    :rejected(:name_taken("Launch")),
+    :withdrawn,
+    :withdrawn,
+    :accepted(:put_project(bob(4), "Office")),
+  ]
+}
+
+test "a patch has the decisions since a version" {
+  var server = Server()
+  server.decide(call(ann(1), :create_project("Launch")))
+  server.decide(call(ann(2), :delete_project(ann(1))))
+  deletion = Decision { id: ann(2), verdict: :accepted(:remove_project(ann(1))) }
+  expect server.patch_since(1) == Patch { from: 1, decisions: [deletion] }
+  expect server.patch_since(2).decisions.is_empty()
+}
