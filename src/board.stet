@@ -66,6 +66,13 @@ pub fn Board.run(edit self, id: Id, command: Command) -> ignorable Ruling {
   ruling
 }
 
+// What `run` would leave, for claims to refer to. To a proof, it's none if memory would run out.
+pub fn Board.after(self, id: Id, command: Command) -> Board? {
+  var board = self
+  board.run(id, command)
+  board
+}
+
 spec fn has_no_orphans(board: Board) -> Bool {
   every _, task in board.tasks { board.projects.has(task.project) }
 }

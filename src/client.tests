@@ -1,0 +1,92 @@
+import ./board { Status }
+import ./helpers { ann, bob }
+import ./server { Server }
+
+// Ann and bob have both seen the project ann#1, which has the unclaimed task ann#2.
+type Team { server: Server, ann: Client, bob: Client }
+
+fn Team.new() -> Team {
+  var team = Team { server: Server(), ann: Client("ann"), bob: Client("bob") }
+  _ = team.ann.submit(:create_project("Launch"), "")
+  _ = team.ann.submit(:add_task(ann(1), "Docs"), "")
+  _ = team.ann.sync(edit team.server)
+  _ = team.bob.sync(edit team.server)
+  team
+}
+
+// Makes a round trip in which nothing is lost, and returns what the user is told.
+fn Client.sync(edit self, edit server: Server) -> List<Notice> {
+  request = @request()
+  for call in request.calls { server.decide(call) }
+  @receive(server.patch_since(request.version))
+  @take_notices()
+}
+
+fn Client.docs(self) -> Status { @view.tasks[ann(2)].status }
+
+test "a command shows at once, and is confirmed later" {
+  var team = Team()
+  call = team.bob.submit(:assign(ann(2), "bob"), "")
+  expect team.bob.docs() == :assigned("bob")
+  expect team.bob.saved.confirmed == team.server.board
+  expect team.bob.sync(edit team.server) == [:confirmed(call)]
+  expect team.bob.saved.pending.is_empty() and team.bob.view == team.server.board
+}
+
+test "a command that the view doesn't allow isn't queued" {
+  var team = Team()
+  expect team.bob.submit(:finish(ann(2)), "") fails :not_assigned
+  expect team.bob.request().calls.is_empty()
+  expect team.bob.submit(:assign(ann(2), "bob"), "").id == bob(1)
+}
+
+test "the loser of a race sees the winner, and is told why" {
+  var team = Team()
+  _ = team.ann.submit(:assign(ann(2), "ann"), "")
+  call = team.bob.submit(:assign(ann(2), "bob"), "")
+  _ = team.ann.sync(edit team.server)
+  expect team.bob.sync(edit team.server) == [:rejected(call, :assigned_to("ann"))]
+  expect team.bob.docs() == :assigned("ann")
+}
+
+test "a pending command that stops working is kept, and may work again" {
+  var team = Team()
+  _ = team.bob.submit(:assign(ann(2), "bob"), "")
+  _ = team.bob.submit(:finish(ann(2)), "")
+  _ = team.ann.submit(:assign(ann(2), "ann"), "")
+  _ = team.ann.sync(edit team.server)
+  team.bob.receive(team.server.patch_since(2))
+  expect team.bob.docs() == :assigned("ann") and team.bob.take_notices().is_empty()
+
+  _ = team.ann.submit(:release(ann(2)), "")
+  _ = team.ann.sync(edit team.server)
+  team.bob.receive(team.server.patch_since(3))
+  expect team.bob.docs() == :done("bob")
+}
+
+test "patches may come early, twice, or overlapping" {
+  var team = Team(), cy = Client("cy")
+  first = team.server.patch_since(0)
+  _ = team.ann.submit(:assign(ann(2), "ann"), "")
+  _ = team.ann.sync(edit team.server)
+
+  cy.receive(team.server.patch_since(2))
+  expect cy.saved.version == 0 and cy.view == Board {}
+  cy.receive(first)
+  cy.receive(team.server.patch_since(1))
+  cy.receive(first)
+  expect cy.saved.version == 3 and cy.view == team.server.board
+}
+
+test "a crash loses neither a pending command nor a verdict that wasn't shown" {
+  var team = Team()
+  call = team.bob.submit(:assign(ann(2), "bob"), "")
+  team.bob = team.bob.crash().restart()
+  expect team.bob.docs() == :assigned("bob") and team.bob.request().calls == [call]
+
+  team.server.decide(call)
+  team.bob.receive(team.server.patch_since(2))
+  team.bob = team.bob.crash().restart()
+  expect team.bob.take_notices() == [:confirmed(call)]
+  expect team.bob.sync(edit team.server).is_empty()
+}
