@@ -1,10 +1,10 @@
 // A client, which shows its user's commands at once and hears the verdicts later.
 import ./board { Board, Reason }
-import ./commands { Call, Command, Id }
+import ./commands { Call, Command, Id, depends_on }
 import ./messages { Decision, Patch, Request }
 
 // How one of the user's commands ended.
-pub type Notice = confirmed(Call) | rejected(Call, Reason)
+pub type Notice = confirmed(Call) | rejected(Call, Reason, withdrawn: List<Call>)
 
 // All that a client saves. Each of the client's methods is one transaction on it.
 pub type Disk {
@@ -13,7 +13,9 @@ pub type Disk {
   pub readonly version: Size = 0,            // How many of the server's decisions have arrived.
   pub readonly confirmed: Board = Board {},  // The server's board at that version.
   pub readonly pending: List<Call> = [],     // The commands that have no verdict, oldest first.
-  pub readonly notices: List<Notice> = [],   // These wait here so that a crash can't lose them.
+  // These aren't replayed, but the server has yet to decide them.
+  pub readonly withdrawn: List<Call> = [],
+  pub readonly notices: List<Notice> = [],  // These wait here so that a crash can't lose them.
 }
 
 pub type Client { pub readonly saved: Disk, pub readonly view: Board }
@@ -58,7 +60,9 @@ pub fn Client.submit(edit self, command: Command, label: Str) -> Call {
 
 // Asks about every command that has no verdict. It's safe to send this any number of times.
 pub fn Client.request(self) -> Request {
-  Request { version: @saved.version, calls: @saved.pending }
+  var calls = @saved.pending + @saved.withdrawn
+  calls.sort_by_int(call => call.id.number)
+  Request { version: @saved.version, calls }
 }
 
 // Rewinds to the server's state, brings that up to date, and replays what's still pending. It
@@ -73,14 +77,30 @@ pub fn Client.receive(edit self, patch: Patch) {
 }
 
 fn Disk.learn(edit self, decision: Decision) {
+  // A rejection is reported in one notice, along with all that it takes out of the queue.
+  claim if decision.id.author == @name and decision.verdict is :rejected(reason) {
+    @notices.size == old @notices.size + 1
+      and @notices[old @notices.size] is :rejected(call, reported, withdrawn)
+      and call.id == decision.id
+      and reported == reason
+      and is_split((old @pending)[1..], decision.id, @pending, withdrawn)
+  }
+
   @version += 1
   if decision.verdict is :accepted(change) { @confirmed.apply(change) }
   if decision.id.author != @name { return }
 
   match decision.verdict {
     :accepted(_) => @notices.push(:confirmed(remove_oldest(edit @pending, decision.id)))
-    :rejected(reason) => @notices.push(:rejected(remove_oldest(edit @pending, decision.id), reason))
-    :withdrawn => _ = remove_oldest(edit @pending, decision.id)
+    :rejected(reason) => {
+      call = remove_oldest(edit @pending, decision.id)
+      dependents = remove_dependents(edit @pending, decision.id)
+      @withdrawn.extend(dependents)
+      @withdrawn.sort_by_int(each => each.id.number)
+      @notices.push(:rejected(call, reason, dependents))
+    }
+    // The rejection that caused this came earlier in the log, so the user has been told.
+    :withdrawn => _ = remove_oldest(edit @withdrawn, decision.id)
   }
 }
 
@@ -89,6 +109,40 @@ fn remove_oldest(edit calls: List<Call>, id: Id) -> Call {
   require calls.size > 0 and calls[0].id == id
 
   calls.remove(0)
+}
+
+// Whether `kept` and `withdrawn` are the commands of `before`, in order, and the withdrawn ones are
+// just those that depend on the rejected command or on another withdrawn one.
+spec fn is_split(before: [Call], rejected: Id, kept: [Call], withdrawn: [Call]) -> Bool {
+  withdrawn == before.filter(call => is_stranded(call, rejected, withdrawn))
+    and kept == before.filter(call => not is_stranded(call, rejected, withdrawn))
+}
+
+spec fn is_stranded(call: Call, rejected: Id, withdrawn: [Call]) -> Bool {
+  depends_on(call.command, rejected)
+    or any other in withdrawn { depends_on(call.command, other.id) }
+}
+
+// Removes and returns the commands that depend on a rejected one, directly or through each other.
+fn remove_dependents(edit pending: List<Call>, rejected: Id) -> List<Call> {
+  claim is_split(old pending, rejected, pending, result)
+
+  // Each pass follows one more link, as from a project to its task to the task's assignment.
+  var found = List<Call>()
+  loop {
+    lost = Set.of([rejected] + found.map(call => call.id))
+    prove every call in pending {
+      call.command.needs_any(lost) == is_stranded(call, rejected, found)
+    }
+
+    dependents = pending.filter(call => call.command.needs_any(lost))
+    if dependents == found {
+      pending.retain(call => not call.command.needs_any(lost))
+      return found
+    }
+
+    found = dependents
+  }
 }
 
 // Returns the notices that the user hasn't been shown, and forgets them.

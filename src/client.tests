@@ -45,7 +45,7 @@ test "the loser of a race sees the winner, and is told why" {
   _ = team.ann.submit(:assign(ann(2), "ann"), "")
   call = team.bob.submit(:assign(ann(2), "bob"), "")
   _ = team.ann.sync(edit team.server)
-  expect team.bob.sync(edit team.server) == [:rejected(call, :assigned_to("ann"))]
+  expect team.bob.sync(edit team.server) == [:rejected(call, :assigned_to("ann"), [])]
   expect team.bob.docs() == :assigned("ann")
 }
 
@@ -89,4 +89,46 @@ test "a crash loses neither a pending command nor a verdict that wasn't shown" {
   team.bob = team.bob.crash().restart()
   expect team.bob.take_notices() == [:confirmed(call)]
   expect team.bob.sync(edit team.server).is_empty()
+}
+
+test "a rejected creation is reported with its dependents, whether or not the server has them" {
+  var team = Team()
+  _ = team.ann.submit(:create_project("Office"), "")
+  _ = team.ann.sync(edit team.server)
+  calls = [
+    team.bob.submit(:create_project("Office"), ""),
+    team.bob.submit(:add_task(bob(1), "Desks"), ""),
+    team.bob.submit(:assign(ann(2), "bob"), ""),
+    team.bob.submit(:assign(bob(2), "bob"), ""),
+    team.bob.submit(:move(ann(2), bob(1)), ""),
+  ]
+
+  for call in calls[..each(1..=5)] { team.server.decide(call) }
+  team.bob.receive(team.server.patch_since(2))
+  if each(false, true) { team.bob = team.bob.crash().restart() }
+  var notices = team.bob.take_notices()
+  expect notices[0] == :rejected(calls[0], :name_taken("Office"), [calls[1], calls[3], calls[4]])
+  expect team.bob.view.tasks.keys() == [ann(2)] and team.bob.docs() == :assigned("bob")
+  expect team.bob.submit(:finish(bob(2)), "") fails :no_task
+
+  notices += team.bob.sync(edit team.server)
+  expect notices[1..] == [:confirmed(calls[2])]
+  expect team.server.log.count(decision => decision.verdict is :withdrawn) == 3
+  expect team.bob.request().calls.is_empty() and team.bob.view == team.server.board
+}
+
+test "a command that depends on two rejections is reported with the first" {
+  var team = Team()
+  _ = team.ann.submit(:create_project("Office"), "")
+  _ = team.ann.submit(:add_task(ann(1), "Logo"), "")
+  _ = team.ann.sync(edit team.server)
+  office = team.bob.submit(:create_project("Office"), "")
+  logo = team.bob.submit(:add_task(ann(1), "Logo"), "")
+  assign = team.bob.submit(:assign(bob(2), "bob"), "")
+  move = team.bob.submit(:move(bob(2), bob(1)), "")
+  expect team.bob.sync(edit team.server) == [
+    :rejected(office, :name_taken("Office"), [move]),
+    :rejected(logo, :title_taken("Logo"), [assign]),
+  ]
+  expect team.bob.request().calls.is_empty()
 }

@@ -21,8 +21,19 @@ pub type Command =
   | move(task: Id, project: Id)
   | delete_task(task: Id)
 
-// Whether the command depends on one of these creations.
+// A command depends on the creation of each project and task that it names.
+pub spec fn depends_on(command: Command, creation: Id) -> Bool {
+  match command {
+    :create_project(_) => false
+    :delete_project(id) | :add_task(id, _) => id == creation
+    :assign(id, _) | :release(id) | :finish(id) | :delete_task(id) => id == creation
+    :move(task, project) => task == creation or project == creation
+  }
+}
+
 pub fn Command.needs_any(self, creations: Set<Id>) -> Bool {
+  claim result == any creation in creations { depends_on(self, creation) }
+
   match self {
     :create_project(_) => false
     :delete_project(project) | :add_task(project, _) => creations.has(project)

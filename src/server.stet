@@ -1,6 +1,6 @@
 // The server, which has the last word. All that it saves is a log of its decisions.
 import ./board { Board }
-import ./commands { Call, Id }
+import ./commands { Call, Id, depends_on }
 import ./messages { Decision, Patch, Verdict, is_board_after }
 
 pub type Server {
@@ -46,6 +46,12 @@ pub fn Server.decide(edit self, call: Call) {
       and @log[old @log.size].id == call.id
   } else {
     identical(self, old self)
+  }
+
+  // It's withdrawn if, and only if, it depends on something that was rejected or withdrawn.
+  claim if @log.size > old @log.size {
+    (@log[old @log.size].verdict is :withdrawn)
+      == any id: Id { has_failed(old @log, id) and depends_on(call.command, id) }
   }
 
   if call.id.number != (@decided.get(call.id.author) else 0) + 1 { return }
