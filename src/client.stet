@@ -1,7 +1,7 @@
 // A client, which shows its user's commands at once and hears the verdicts later.
 import ./board { Board, Reason }
 import ./commands { Call, Command, Id, depends_on }
-import ./messages { Decision, Patch, Request }
+import ./messages { Decision, Patch, Request, is_board_after, is_part_of }
 
 // How one of the user's commands ended.
 pub type Notice = confirmed(Call) | rejected(Call, Reason, withdrawn: List<Call>)
@@ -16,7 +16,12 @@ pub type Disk {
   // These aren't replayed, but the server has yet to decide them.
   pub readonly withdrawn: List<Call> = [],
   pub readonly notices: List<Notice> = [],  // These wait here so that a crash can't lose them.
+
+  // The decisions that have arrived. It's only for the claims, and takes no space.
+  pub readonly heard: ProofOnly<List<Decision>> = proof_only([]),
 }
+  claim @version == @heard.size
+  claim is_board_after(@confirmed, @heard)
 
 pub type Client { pub readonly saved: Disk, pub readonly view: Board }
   claim identical(replayed(@saved.confirmed, @saved.pending), some(@view))
@@ -69,14 +74,36 @@ pub fn Client.request(self) -> Request {
 // ignores a patch that has nothing new, or that has overtaken another, since a later request makes
 // up for it.
 pub fn Client.receive(edit self, patch: Patch) {
+  // Whichever parts of the server's log arrive, in whatever order, the client holds the start of
+  // it.
+  claim every log: List<Decision> {
+    if (old @saved.heard).is_prefix_of(log) and is_part_of(patch, log) {
+      @saved.heard.is_prefix_of(log)
+    }
+  }
+
+  claim @saved.version
+    == if patch.from <= old @saved.version {
+      max(old @saved.version, patch.from + patch.decisions.size)
+    } else {
+      old @saved.version
+    }
+
   seen = @saved.version - patch.from
   if not (0 <= seen < patch.decisions.size) { return }
 
-  for decision in patch.decisions[seen..] { @saved.learn(decision) }
+  for at in seen..patch.decisions.size {
+    invariant @saved.heard == old @saved.heard + patch.decisions[seen..at]
+
+    @saved.learn(patch.decisions[at])
+  }
+
   @view = replay(@saved.confirmed, @saved.pending)
 }
 
 fn Disk.learn(edit self, decision: Decision) {
+  claim @heard == old @heard + [decision]
+
   // A rejection is reported in one notice, along with all that it takes out of the queue.
   claim if decision.id.author == @name and decision.verdict is :rejected(reason) {
     @notices.size == old @notices.size + 1
@@ -87,6 +114,7 @@ fn Disk.learn(edit self, decision: Decision) {
   }
 
   @version += 1
+  @heard = proof_only(@heard + [decision])
   if decision.verdict is :accepted(change) { @confirmed.apply(change) }
   if decision.id.author != @name { return }
 

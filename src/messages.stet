@@ -17,6 +17,11 @@ pub data Request { version: Size, calls: List<Call> }
 // travel together, so a client can't replay a command over a state that already includes it.
 pub data Patch { from: Size, decisions: List<Decision> }
 
+pub spec fn is_part_of(patch: Patch, log: [Decision]) -> Bool {
+  end = patch.from + patch.decisions.size
+  end <= log.size and patch.decisions == log[patch.from..end]
+}
+
 // Whether the board is what the log's accepted changes add up to, with each applied once, in order.
 pub spec fn is_board_after(board: Board, log: [Decision]) -> Bool {
   every id: Id {

@@ -1,7 +1,7 @@
 // The server, which has the last word. All that it saves is a log of its decisions.
 import ./board { Board }
 import ./commands { Call, Id, depends_on }
-import ./messages { Decision, Patch, Verdict, is_board_after }
+import ./messages { Decision, Patch, Verdict, is_board_after, is_part_of }
 
 pub type Server {
   pub readonly log: List<Decision> = [],
@@ -72,6 +72,8 @@ pub fn Server.decide(edit self, call: Call) {
 
 pub fn Server.patch_since(self, version: Size) -> Patch {
   require version <= @log.size
+
+  claim is_part_of(result, @log) and result.from == version and result.decisions == @log[version..]
 
   Patch { from: version, decisions: copy @log[version..] }
 }
