@@ -173,6 +173,11 @@ fn remove_dependents(edit pending: List<Call>, rejected: Id) -> List<Call> {
   }
 }
 
+// Whether the client has this version of the server's log, and is waiting for no verdict.
+pub fn Client.is_level_with(self, version: Size) -> Bool {
+  @saved.version == version and @saved.pending.is_empty() and @saved.withdrawn.is_empty()
+}
+
 // Returns the notices that the user hasn't been shown, and forgets them.
 pub fn Client.take_notices(edit self) -> List<Notice> { replace(edit @saved.notices, []) }
 

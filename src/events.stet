@@ -1,0 +1,37 @@
+// What happens in a run, and how it's worded.
+import ./client { Notice }
+import ./commands { Call }
+import ./messages { Decision }
+
+pub type Event =
+  | queued(Call)
+  | refused(label: Text, reason: Text)  // The command was turned down on the spot, and not queued.
+  | redrawn(changes: List<Text>)
+  | told(Notice)
+  | decided(Decision)
+  | crashed
+  | restarted
+  | went_offline
+  | came_online
+
+pub data Entry { time: Int, node: Text, event: Event }
+
+pub fn Event.lines(self) -> List<Text> {
+  match self {
+    :queued(call) => ["queued {describe(call)}"]
+    :refused(label, reason) => ["refused `{label}`: {reason}"]
+    :redrawn(changes) => changes.map(change => "  {change}")
+    :told(:confirmed(call)) => ["confirmed {describe(call)}"]
+    :told(:rejected(call, reason, withdrawn)) => ["REJECTED {describe(call)}: {reason}"]
+      + withdrawn.map(dependent => "  withdrawn with it: {describe(dependent)}")
+    :decided(Decision { id, verdict: :accepted(_) }) => ["accepts {id}"]
+    :decided(Decision { id, verdict: :rejected(reason) }) => ["rejects {id}: {reason}"]
+    :decided(Decision { id, verdict: :withdrawn }) => ["withdraws {id}"]
+    :crashed => ["crashes"]
+    :restarted => ["restarts"]
+    :went_offline => ["goes offline"]
+    :came_online => ["comes online"]
+  }
+}
+
+fn describe(call: Call) -> Text { "{call.id} `{call.label}`" }

@@ -1,0 +1,60 @@
+import ./helpers { ann, bob }
+
+fn World.transcript(edit self) -> List<Text> {
+  @take_entries()
+    .flat_map(entry => entry.event.lines().map(line => "{entry.time} {entry.node} {line}"))
+}
+
+fn pair(faults: Faults = Faults {}, seed: Int = 0) -> World { World(["ann", "bob"], faults, seed) }
+
+test "two people create the same project at the same moment" {
+  var world = pair()
+  world.submit("ann", :create_project("Launch"), "create")
+  world.submit("bob", :create_project("Launch"), "create")
+  world.submit("bob", :add_task(bob(1), "Docs"), "add")
+  world.submit("bob", :delete_project(bob(1)), "delete")
+  world.settle()
+  expect world.transcript() == [
+    "0 ann queued ann#1 `create`",
+    "0 ann   + Launch",
+    "0 bob queued bob#1 `create`",
+    "0 bob   + Launch",
+    "0 bob queued bob#2 `add`",
+    "0 bob   + Launch/Docs (unclaimed)",
+    "0 bob refused `delete`: the project still has tasks",
+    "10 server accepts ann#1",
+    "10 server rejects bob#1: there's already a project called Launch",
+    "10 server withdraws bob#2",
+    "20 ann confirmed ann#1 `create`",
+    "20 bob   - Launch",
+    "20 bob   - Launch/Docs (unclaimed)",
+    "20 bob   + Launch",
+    "20 bob REJECTED bob#1 `create`: there's already a project called Launch",
+    "20 bob   withdrawn with it: bob#2 `add`",
+  ]
+}
+
+test "an offline client works alone, and catches up when it's back" {
+  var world = pair()
+  world.set_online("bob", false)
+  world.submit("ann", :create_project("Launch"), "")
+  world.submit("bob", :create_project("Office"), "")
+  world.settle()
+  world.wait(1000)
+  expect screen.rows(world.devices["ann"].shown) == ["Launch"]
+  expect screen.rows(world.devices["bob"].shown) == ["Office"]
+
+  world.set_online("bob", true)
+  world.settle()
+  expect screen.rows(world.devices[each("ann", "bob")].shown) == ["Launch", "Office"]
+}
+
+test "a bad network only slows things down" (seed: Int) {
+  var world = pair(Faults { loss: 60, duplicates: 60, jitter: 300 }, seed)
+  world.submit("ann", :create_project("Launch"), "")
+  world.submit("ann", :add_task(ann(1), "Docs"), "")
+  world.submit("ann", :assign(ann(2), "bob"), "")
+  world.settle()
+  expect world.server.log.map(decision => decision.id) == [ann(1), ann(2), ann(3)]
+  expect screen.rows(world.devices["bob"].shown) == ["Launch", "Launch/Docs (assigned to bob)"]
+}
