@@ -9,7 +9,7 @@ pub data Faults {
   loss: Percent = 0,        // The chance that a message is lost.
   duplicates: Percent = 0,  // The chance that one that isn't lost arrives twice.
   jitter: u32 = 0,          // The most time that's added to a message's latency.
-  crashes: Percent = 0,     // The chance that a node crashes as it handles a message or a command.
+  crashes: Percent = 0,     // The chance that a node crashes as it handles a command or a patch.
 }
 
 pub const latency = 10

@@ -54,7 +54,7 @@ pub fn Server.decide(edit self, call: Call) {
       == any id: Id { has_failed(old @log, id) and depends_on(call.command, id) }
   }
 
-  if call.id.number != (@decided.get(call.id.author) else 0) + 1 { return }
+  if not @is_due(call.id) { return }
 
   verdict: Verdict = if call.command.needs_any(@failed) {
     :withdrawn
@@ -69,6 +69,8 @@ pub fn Server.decide(edit self, call: Call) {
   @decided[call.id.author] = call.id.number
   @log.push(Decision { id: call.id, verdict })
 }
+
+pub fn Server.is_due(self, id: Id) -> Bool { id.number == (@decided.get(id.author) else 0) + 1 }
 
 pub fn Server.patch_since(self, version: Size) -> Patch {
   require version <= @log.size

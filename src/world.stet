@@ -2,30 +2,39 @@
 import random
 import ./board { Board }
 import ./client { Client }
-import ./commands { Command }
+import ./commands { Call, Command }
 import ./events { Entry, Event }
-import ./messages { Patch, Request }
+import ./messages { Decision, Patch, Request }
 import ./network { Faults, Network }
 import ./screen
 import ./server { Server }
 
 pub const server_name = "server"
 
+// A node that's down has only what it saved.
+pub type Node<Running, Disk> = up(Running) | down(Disk)
+
 pub type Device {
-  pub readonly client: Client,
+  pub readonly client: Node<Client, client.Disk>,
   pub readonly shown: Board = Board {},  // What was last drawn on its screen.
   pub readonly is_online: Bool = true,
 }
 
 pub type World {
-  pub readonly server: Server = Server(),
+  pub readonly server: Node<Server, server.Disk> = :up(Server()),
   pub readonly devices: Map<Text, Device>,
   pub readonly network: Network,
   pub readonly now: Int = 0,
+  pub readonly crash_count: Int = 0,
+  stopped: Set<Text> = Set(),  // The nodes that stay down until they're told to restart.
+  rng: random.Rng,
   faults: Faults,
   next_heartbeat: Int,
   entries: List<Entry> = [],
 }
+
+// Whether a crash comes as a node handles something. Either way, nothing is sent or shown.
+type Fate = survives | crashes_before_saving | crashes_after_saving
 
 // How often each client sends a request. It's longer than a round trip can take.
 fn heartbeat_interval(faults: Faults) -> Int { 100 + 2 * Int(faults.jitter) }
@@ -34,8 +43,9 @@ pub fn World.new(names: [Text], faults: Faults, seed: Int) -> World {
   require not names.has(server_name)
 
   World {
-    devices: Map.of(names, name => (name, Device { client: Client(name) })),
+    devices: Map.of(names, name => (name, Device { client: :up(Client(name)) })),
     network: Network(faults, random.stream(seed, 0)),
+    rng: random.stream(seed, 1),
     faults,
     next_heartbeat: heartbeat_interval(faults),
   }
@@ -48,18 +58,59 @@ pub fn World.record(edit self, node: Str, take event: Event) {
   @entries.push(Entry { time: @now, node, event })
 }
 
+// What a user sees, or none if their client is down.
+pub fn World.view(self, name: Str) -> read Board? {
+  :up(running) = @devices[name].client else return none
+  running.view
+}
+
+pub fn World.log(self) -> [Decision] {
+  match @server {
+    :up(running) => running.log
+    :down(disk) => disk.log
+  }
+}
+
 // A user gives a command. Only that one is sent, since the next heartbeat makes up for any loss.
 pub fn World.submit(edit self, name: Str, command: Command, label: Str) {
-  edit client = @devices[name].client
-  call = client.submit(command, label) catch reason {
+  :up(running) = edit @devices[name].client else {
+    @record(name, :refused(label, "the app isn't running"))
+    return
+  }
+
+  call = running.submit(command, label) catch reason {
     @record(name, :refused(label, "{reason}"))
     return
   }
 
-  request = Request { version: client.saved.version, calls: [call] }
+  request = Request { version: running.saved.version, calls: [call] }
   @record(name, :queued(call))
+
+  // A command that wasn't saved was never shown either, so only the later crash is of interest.
+  if @roll_crash() { return @crash(name) }
+
   @draw(name)
   @send_request(name, request)
+}
+
+// Crashes a node, which stays down until `restart`.
+pub fn World.stop(edit self, name: Str) {
+  @stopped.add(name)
+  @crash(name)
+}
+
+pub fn World.restart(edit self, name: Str) {
+  @stopped.swap_remove(name)
+  if name == server_name {
+    :down(disk) = @server else return
+    @server = :up(disk.restart())
+    @record(name, :restarted)
+  } else {
+    :down(disk) = @devices[name].client else return
+    @devices[name].client = :up(disk.restart())
+    @record(name, :restarted)
+    @draw(name)
+  }
 }
 
 // An offline client neither sends nor receives, but what it has already sent still arrives.
@@ -84,8 +135,7 @@ pub fn World.step(edit self, deadline: Int) -> Bool {
     }
   } else if @next_heartbeat <= deadline {
     @now = @next_heartbeat
-    @next_heartbeat += heartbeat_interval(@faults)
-    for name in @devices.keys() { @poll(name) }
+    @heartbeat()
   } else {
     @now = deadline
     return false
@@ -99,16 +149,66 @@ pub fn World.wait(edit self, duration: Int) {
   while @step(deadline) {}
 }
 
-// Runs until every client that can reach the server has caught up with it.
+// Runs until every client that can reach the server has caught up with it. It waits for a node that
+// crashed by chance, and not for one that was stopped.
 pub fn World.settle(edit self) {
-  while @devices.any((_, device) => @is_catching_up(device)) { _ = @step(@next_heartbeat) }
+  if @stopped.has(server_name) { return }
+
+  while @devices.any((name, _) => @is_catching_up(name)) { _ = @step(@next_heartbeat) }
 }
 
-fn World.is_catching_up(self, device: Device) -> Bool {
-  device.is_online and not device.client.is_level_with(@server.log.size)
+fn World.is_catching_up(self, name: Str) -> Bool {
+  device = @devices[name]
+  if @stopped.has(name) or not device.is_online { return false }
+
+  :up(running) = device.client else return true
+  not running.is_level_with(@log().size)
 }
 
-fn World.poll(edit self, name: Str) { @send_request(name, @devices[name].client.request()) }
+// Ends a run, by bringing every node back and letting them all catch up.
+pub fn World.finish(edit self) {
+  @restart(server_name)
+  for name in @devices.keys() {
+    @restart(name)
+    @set_online(name, true)
+  }
+
+  @settle()
+  @restart(server_name)
+}
+
+// A node that crashed by chance comes back at one of the next few heartbeats.
+fn World.heartbeat(edit self) {
+  @next_heartbeat += heartbeat_interval(@faults)
+  for name in [server_name] + @devices.keys() {
+    if not @stopped.has(name) and @rng.chance(0.5) { @restart(name) }
+    if name != server_name { @poll(name) }
+  }
+}
+
+fn World.roll_crash(edit self) -> Bool { @rng.below(100) < @faults.crashes }
+
+fn World.roll_fate(edit self) -> Fate {
+  if not @roll_crash() { return :survives }
+  if @rng.chance(0.5) { :crashes_before_saving } else { :crashes_after_saving }
+}
+
+fn World.crash(edit self, name: Str) {
+  if name == server_name {
+    :up(running) = @server else return
+    @server = :down(running.crash())
+  } else {
+    :up(running) = @devices[name].client else return
+    @devices[name].client = :down(running.crash())
+  }
+
+  @crash_count += 1
+  @record(name, :crashed)
+}
+
+fn World.poll(edit self, name: Str) {
+  if @devices[name].client is :up(running) { @send_request(name, running.request()) }
+}
 
 fn World.send_request(edit self, name: Str, take request: Request) {
   if @devices[name].is_online { @network.send(@now, :request(name, request)) }
@@ -117,32 +217,45 @@ fn World.send_request(edit self, name: Str, take request: Request) {
 // The server decides what's new in a request. The sender gets all that it has missed, and the
 // others get the new decisions.
 fn World.serve(edit self, sender: Str, request: Request) {
-  version_before = @server.log.size
-  for call in request.calls { @server.decide(call) }
-  for decision in @server.patch_since(version_before).decisions {
-    @record(server_name, :decided(decision))
-  }
+  version_before = @log().size
+  for call in request.calls { @decide(call) }
 
+  :up(running) = @server else return
   for name, _ in @devices {
-    patch = @server.patch_since(if name == sender { request.version } else { version_before })
+    patch = running.patch_since(if name == sender { request.version } else { version_before })
     if not patch.decisions.is_empty() { @network.send(@now, :patch(name, patch)) }
   }
 }
 
-fn World.deliver(edit self, name: Str, patch: Patch) {
-  edit device = @devices[name]
-  if not device.is_online { return }
+// Each decision is saved by itself, so a crash can come partway through a request.
+fn World.decide(edit self, call: Call) {
+  if not (@server is :up(idle) and idle.is_due(call.id)) { return }
 
-  device.client.receive(patch)
-  @draw(name)
+  fate = @roll_fate()
+  if fate is not :crashes_before_saving and edit @server is :up(running) {
+    running.decide(call)
+    @record(server_name, :decided(running.log[running.log.size - 1]))
+  }
+
+  if fate is not :survives { @crash(server_name) }
+}
+
+fn World.deliver(edit self, name: Str, patch: Patch) {
+  if not @devices[name].is_online { return }
+
+  fate = @roll_fate()
+  :up(running) = edit @devices[name].client else return
+  if fate is not :crashes_before_saving { running.receive(patch) }
+  if fate is :survives { @draw(name) } else { @crash(name) }
 }
 
 // Shows a user the verdicts that they haven't seen, and how their view has changed.
 fn World.draw(edit self, name: Str) {
   edit device = @devices[name]
-  notices = device.client.take_notices()
-  changes = screen.changes(device.shown, device.client.view)
-  if not changes.is_empty() { device.shown = device.client.view }
+  :up(running) = edit device.client else panic("only a running client draws")
+  notices = running.take_notices()
+  changes = screen.changes(device.shown, running.view)
+  if not changes.is_empty() { device.shown = running.view }
 
   for notice in take notices { @record(name, :told(notice)) }
   if not changes.is_empty() { @record(name, :redrawn(changes)) }

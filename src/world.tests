@@ -55,6 +55,39 @@ test "a bad network only slows things down" (seed: Int) {
   world.submit("ann", :add_task(ann(1), "Docs"), "")
   world.submit("ann", :assign(ann(2), "bob"), "")
   world.settle()
-  expect world.server.log.map(decision => decision.id) == [ann(1), ann(2), ann(3)]
+  expect world.log().map(decision => decision.id) == [ann(1), ann(2), ann(3)]
   expect screen.rows(world.devices["bob"].shown) == ["Launch", "Launch/Docs (assigned to bob)"]
+}
+
+test "a command outlives crashes of its client and the server" {
+  var world = pair()
+  world.stop("server")
+  world.submit("ann", :create_project("Launch"), "create")
+  world.stop("ann")
+  world.submit("ann", :create_project("Office"), "create")
+  world.settle()
+  world.wait(250)
+  world.finish()
+  expect world.transcript() == [
+    "0 server crashes",
+    "0 ann queued ann#1 `create`",
+    "0 ann   + Launch",
+    "0 ann crashes",
+    "0 ann refused `create`: the app isn't running",
+    "250 server restarts",
+    "250 ann restarts",
+    "310 server accepts ann#1",
+    "320 ann confirmed ann#1 `create`",
+    "320 bob   + Launch",
+  ]
+}
+
+test "a run ends even if nearly everything fails" (seed: Int) {
+  var world = pair(Faults { loss: 90, crashes: 99 }, seed)
+  world.submit("ann", :create_project("Launch"), "")
+  world.submit("bob", :create_project("Launch"), "")
+  world.finish()
+  expect world.log().size == 2
+  expect screen.rows(world.devices[each("ann", "bob")].shown) == ["Launch"]
+  expect world.take_entries().count(entry => entry.event is :told(_)) == 2
 }
