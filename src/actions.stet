@@ -1,0 +1,91 @@
+// Commands as a user puts them, with names where a Command has ids.
+import ./board { Board, Reason }
+import ./commands { Command, Id }
+
+// A slash separates a project from a task, and a space separates words.
+pub type Name = Text where is_name(it)
+
+fn is_name(text: Str) -> Bool {
+  not text.is_empty()
+    and text.chars.all(c => c != '/' and not c.is_space() and not c.is_unsafe_to_print())
+}
+
+pub data TaskPath { project: Name, title: Name }
+
+pub TaskPath is Shown {
+  fn text(self) -> Text { "{@project}/{@title}" }
+}
+
+pub type Action =
+  | create(project: Name)
+  | delete_project(project: Name)
+  | add(TaskPath)
+  | assign(TaskPath, person: Name)
+  | release(TaskPath)
+  | finish(TaskPath)
+  | move(TaskPath, project: Name)
+  | delete_task(TaskPath)
+
+pub fn Action.label(self) -> Text {
+  match self {
+    :create(project) => "create {project}"
+    :delete_project(project) => "delete {project}"
+    :add(path) => "add {path}"
+    :assign(path, person) => "assign {path} to {person}"
+    :release(path) => "release {path}"
+    :finish(path) => "finish {path}"
+    :move(path, project) => "move {path} to {project}"
+    :delete_task(path) => "delete {path}"
+  }
+}
+
+pub fn parse(words: [Str]) -> Action? {
+  match words {
+    ["create", project] => :create(try Name.of(project))
+    ["delete", path] if path.has('/') => :delete_task(try parse_path(path))
+    ["delete", project] => :delete_project(try Name.of(project))
+    ["add", path] => :add(try parse_path(path))
+    ["assign", path, "to", person] => :assign(try parse_path(path), try Name.of(person))
+    ["release", path] => :release(try parse_path(path))
+    ["finish", path] => :finish(try parse_path(path))
+    ["move", path, "to", project] => :move(try parse_path(path), try Name.of(project))
+    else => none
+  }
+}
+
+fn parse_path(word: Str) -> TaskPath? {
+  (project, title) = word.cut('/')
+  TaskPath { project: try Name.of(project), title: try Name.of(try title) }
+}
+
+// Looks the names up on the user's screen. This happens just once, so a replayed command still
+// means what its user was looking at, even if someone else has since taken the name.
+pub fn Action.resolve(self, view: Board) -> Command {
+  match self {
+    :create(project) => :create_project(project)
+    :delete_project(project) => :delete_project(find_project(view, project))
+    :add(path) => :add_task(find_project(view, path.project), path.title)
+    :assign(path, person) => :assign(find_task(view, path), person)
+    :release(path) => :release(find_task(view, path))
+    :finish(path) => :finish(find_task(view, path))
+    :move(path, project) => :move(find_task(view, path), find_project(view, project))
+    :delete_task(path) => :delete_task(find_task(view, path))
+  }
+}
+
+fn find_project(view: Board, name: Str) -> Id {
+  for id, other in view.projects {
+    if other == name { return id }
+  }
+
+  fail Reason.no_project
+}
+
+fn find_task(view: Board, path: TaskPath) -> Id {
+  project = find_project(view, path.project)
+  for id, task in view.tasks {
+    if task.title == path.title and task.project == project { return id }
+  }
+
+  fail Reason.no_task
+}

@@ -1,0 +1,50 @@
+import ./board { Task }
+import ./helpers { ann }
+
+fn read_words(line: Str) -> Action? { parse(line.words().list()) }
+
+test "an action's label reads back as the same action" (action: Action) {
+  expect read_words(action.label()) == action
+}
+
+test "a malformed action is refused" {
+  line = each(
+    "",
+    "create",
+    "create a b",
+    "create a/b",
+    "add a",
+    "add a/",
+    "add /b",
+    "add a/b/c",
+    "assign a/b bob",
+    "move a/b to c/d",
+    "delete /",
+    "create a\u{1b}",
+    "rename a",
+  )
+  expect read_words(line) is none
+}
+
+fn resolved(line: Str) -> Command {
+  view = Board {
+    projects: Map.of_pairs([(ann(1), "A"), (ann(2), "B"), (ann(3), "C")]),
+    tasks: Map.of_pairs([
+      (ann(4), Task { project: ann(1), title: "Docs", status: :unclaimed }),
+      (ann(5), Task { project: ann(2), title: "Docs", status: :unclaimed }),
+    ]),
+  }
+
+  (read_words(line) else panic("not an action")).resolve(view)
+}
+
+expect resolved("create D") == :create_project("D")
+expect resolved("delete C") == :delete_project(ann(3))
+expect resolved("add C/Docs") == :add_task(ann(3), "Docs")
+expect resolved("assign A/Docs to bob") == :assign(ann(4), "bob")
+expect resolved("release B/Docs") == :release(ann(5))
+expect resolved("finish B/Docs") == :finish(ann(5))
+expect resolved("move B/Docs to C") == :move(ann(5), ann(3))
+expect resolved("delete A/Docs") == :delete_task(ann(4))
+expect resolved("finish C/Docs") fails :no_task
+expect resolved("move A/Docs to D") fails :no_project
