@@ -1,8 +1,9 @@
 // A server and its clients, run on a simulated clock and network. The same seed gives the same run.
 import random
+import ./actions { Action }
 import ./board { Board }
 import ./client { Client }
-import ./commands { Call, Command }
+import ./commands { Call }
 import ./events { Entry, Event }
 import ./messages { Decision, Patch, Request }
 import ./network { Faults, Network }
@@ -72,13 +73,14 @@ pub fn World.log(self) -> [Decision] {
 }
 
 // A user gives a command. Only that one is sent, since the next heartbeat makes up for any loss.
-pub fn World.submit(edit self, name: Str, command: Command, label: Str) {
+pub fn World.act(edit self, name: Str, action: Action) {
+  label = action.label()
   :up(running) = edit @devices[name].client else {
     @record(name, :refused(label, "the app isn't running"))
     return
   }
 
-  call = running.submit(command, label) catch reason {
+  call = running.submit(action.resolve(running.view), label) catch reason {
     @record(name, :refused(label, "{reason}"))
     return
   }

@@ -1,0 +1,39 @@
+test "every kind of step, with comments, blank lines and CR LF" {
+  script = parse(
+    "# A story.\r\nclients ann bob\r\n\r\n  bob:  create Launch\r\noffline ann\nonline ann\n"
+      + "crash server\nrestart bob\nwait 4294967295\nsettle"
+  )
+
+  expect script.clients == ["ann", "bob"]
+  expect script.steps == [
+    :act("bob", :create("Launch")),
+    :offline("ann"),
+    :online("ann"),
+    :crash("server"),
+    :restart("bob"),
+    :wait(4294967295),
+    :settle,
+  ]
+}
+
+fn mistake(source: [u8]) -> (Int, Problem)? {
+  _ = parse(source) catch found { return (found.line_number, found.problem) }
+  none
+}
+
+expect mistake("") == (1, :no_clients)
+expect mistake("clients") == (1, :no_clients)
+expect mistake("\nann: create Launch") == (2, :no_clients)
+expect mistake("clients ann server") == (1, :bad_client)
+expect mistake("clients ann # and bob") == (1, :bad_client)
+expect mistake("clients a/b") == (1, :bad_client)
+expect mistake("clients ann ann") == (1, :repeated_client)
+expect mistake("clients ann\nbob: create Launch") == (2, :unknown_client)
+expect mistake("clients ann\nann: assign A/B to bob") == (2, :unknown_client)
+expect mistake("clients ann\noffline server") == (2, :unknown_client)
+expect mistake("clients ann\ncrash bob") == (2, :unknown_client)
+expect mistake("clients ann\nann:") == (2, :bad_action)
+expect mistake("clients ann\nwait -1") == (2, :bad_wait)
+expect mistake("clients ann\nwait 4294967296") == (2, :bad_wait)
+expect mistake("clients ann\nclients bob") == (2, :bad_step)
+expect mistake(['\n', 0xff]) == (2, :not_utf8)
