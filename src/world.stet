@@ -167,8 +167,9 @@ fn World.is_catching_up(self, name: Str) -> Bool {
   not running.is_level_with(@log().size)
 }
 
-// Ends a run, by bringing every node back and letting them all catch up.
-pub fn World.finish(edit self) {
+// Ends a run, by bringing every node back and letting them all catch up. Returns the board that
+// they agree on.
+pub fn World.finish(edit self) -> ignorable Board {
   @restart(server_name)
   for name in @devices.keys() {
     @restart(name)
@@ -177,6 +178,12 @@ pub fn World.finish(edit self) {
 
   @settle()
   @restart(server_name)
+  :up(running) = @server else panic("the server has just restarted")
+  if @devices.any((_, device) => device.shown != running.board) {
+    panic("a screen differs from the server's board")
+  }
+
+  running.board
 }
 
 // A node that crashed by chance comes back at one of the next few heartbeats.
