@@ -1,6 +1,7 @@
 // The command, which runs a simulation and prints what each node does.
 import cli
 import io
+import ./crowd { Crowd }
 import ./network { Faults, Percent }
 import ./report
 import ./script
@@ -19,6 +20,19 @@ data Options {
 
 type Mode =
   | play(script: cli.FileOrDash)  // follow a script, by default with no random faults
+  // make up users, by default with loss 20, duplicates 10, jitter 80 and crashes 2
+  | random(Workload)
+
+data Workload {
+  clients: ClientCount = 3,  // how many users there are
+  steps: u32 = 30,           // how many times one of them tries a command
+}
+
+type ClientCount = u16 where it > 0
+
+Workload is cli.Cli { clients as "--clients N", steps as "--steps N" }
+
+const rough_conditions = Faults { loss: 20, duplicates: 10, jitter: 80, crashes: 2 }
 
 Options is cli.Cli {
   seed as "--seed N",
@@ -67,9 +81,16 @@ fn play(path: Path?, options: Options) -> u8 {
   print_run(start, story.steps.size, (edit run, index) => story.steps[index].perform(edit run))
 }
 
+fn play_random(workload: Workload, options: Options) -> u8 {
+  var users = Crowd(workload.clients, options.seed)
+  start = World(users.names, options.faults(rough_conditions), options.seed)
+  print_run(start, workload.steps, (edit run, _) => users.step(edit run))
+}
+
 fn main() -> u8 {
   options = cli.read<Options>("verdicts") catch e { return cli.report(e) }
   match options.mode {
     :play(file) => play(file.path(), options)
+    :random(workload) => play_random(workload, options)
   }
 }

@@ -19,6 +19,19 @@ test "each example prints the output that's kept beside it" with scenarios {
   })
 }
 
+test "a random run depends on its seed and options, and on nothing else" with scenarios {
+  with_tool(() => {
+    first = run_command("random --seed 7")
+    expect first.exit_code == 0 and first.stdout.contains("REJECTED")
+    expect run_command("random --seed 7") == first
+    expect run_command("random --seed 8") != first
+    expect run_command("random --seed 7 --loss 0 --duplicates 0 --crashes 0").stdout
+      .ends_with(" sent, 0 lost, 0 duplicated\nCrashes: 0\n")
+    expect run_command("random --clients 12 --steps 100").stdout.contains("user12")
+    expect run_command("random --clients 0").exit_code == 2
+  })
+}
+
 test "a name that isn't on the screen is refused, and the run goes on" with scenarios {
   with_tool(() => {
     result = run_command("play -", input: "clients ann\nann: add A/B")

@@ -1,0 +1,69 @@
+// Made-up users. They choose from only a few names, so that they often get in each other's way.
+import random
+import ./actions { Action, Name, TaskPath }
+import ./board { Board }
+import ./commands { Id }
+import ./world { World }
+
+const people: List<Name> = ["ann", "bob", "cy", "dee", "eve", "finn", "gus", "hal"]
+const projects: List<Name> = ["Launch", "Website", "Office", "Hiring"]
+const titles: List<Name> = ["Docs", "Logo", "Budget"]
+
+pub type Crowd { pub readonly names: List<Name>, rng: random.Rng }
+
+pub fn Crowd.new(size: Size, seed: Int) -> Crowd {
+  require size > 0
+
+  names = List.filled_by(size, index => people.get(index) else Name("user{index + 1}"))
+  Crowd { names, rng: random.stream(seed, 2) }  // The world uses streams 0 and 1.
+}
+
+// After a pause, someone gives a command. Now and then they first lose or regain their connection.
+pub fn Crowd.step(edit self, edit run: World) {
+  run.wait(@rng.between(1, 40))
+  name = pick(edit @rng, @names)
+  is_online = run.devices[name].is_online
+  if @rng.chance(if is_online { 0.1 } else { 0.25 }) { run.set_online(name, not is_online) }
+
+  view = run.view(name) else return
+  action = @choose(name, view)
+  run.act(name, action)
+}
+
+// Chooses an action that the user's screen allows, unless several tries find none.
+fn Crowd.choose(edit self, name: Name, view: Board) -> Action {
+  for _ in 0..30 {
+    action = @propose(name, view)
+    if is_allowed(action, name, view) { return action }
+  }
+
+  @propose(name, view)
+}
+
+fn is_allowed(action: Action, name: Name, view: Board) -> Bool {
+  command = action.resolve(view) catch _ { return false }
+  view.ruling(Id { author: name, number: 0 }, command) is :allowed(_)
+}
+
+fn Crowd.propose(edit self, name: Name, view: Board) -> Action {
+  project = pick(edit @rng, projects)
+  path = @task_on(view) else TaskPath { project, title: pick(edit @rng, titles) }
+  match @rng.below(20) {
+    0..=1 => :create(project)
+    2..=4 => :delete_project(project)
+    5..=6 => :add(TaskPath { project, title: pick(edit @rng, titles) })
+    7..=9 => :assign(path, name)
+    10 => :assign(path, pick(edit @rng, @names))
+    11 => :release(path)
+    12..=14 => :finish(path)
+    15 => :move(path, project)
+    else => :delete_task(path)
+  }
+}
+
+fn Crowd.task_on(edit self, view: Board) -> TaskPath? {
+  task = try @rng.choice(view.tasks.values())
+  TaskPath { project: Name(view.projects[task.project]), title: Name(task.title) }
+}
+
+fn pick(edit rng: random.Rng, names: [Name]) -> Name { names[rng.below(names.size)] }
