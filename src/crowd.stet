@@ -63,6 +63,8 @@ fn Crowd.propose(edit self, name: Name, view: Board) -> Action {
 
 fn Crowd.task_on(edit self, view: Board) -> TaskPath? {
   task = try @rng.choice(view.tasks.values())
+
+  // allow(slow-guard): each name is one short word.
   TaskPath { project: Name(view.projects[task.project]), title: Name(task.title) }
 }
 

@@ -80,14 +80,14 @@ pub fn Server.patch_since(self, version: Size) -> Patch {
   Patch { from: version, decisions: copy @log[version..] }
 }
 
-pub fn Server.crash(self) -> Disk {
-  claim result.log == @log
+pub fn Server.crash(take self) -> Disk {
+  claim result.log == old @log
 
   Disk { log: @log }
 }
 
-pub fn Disk.restart(self) -> Server {
-  claim result.log == @log
+pub fn Disk.restart(take self) -> Server {
+  claim result.log == old @log
 
   var board = Board {}, decided = Map<Text, Int>(), failed = Set<Id>()
   for at, decision in @log {

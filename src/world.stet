@@ -104,8 +104,8 @@ pub fn World.stop(edit self, name: Str) {
 pub fn World.restart(edit self, name: Str) {
   @stopped.swap_remove(name)
   if name == server_name {
-    :down(disk) = @server else return
-    @server = :up(disk.restart())
+    if @server is :up(_) { return }
+    flip(edit @server)
     @record(name, :restarted)
   } else {
     :down(disk) = @devices[name].client else return
@@ -156,7 +156,12 @@ pub fn World.wait(edit self, duration: Int) {
 pub fn World.settle(edit self) {
   if @stopped.has(server_name) { return }
 
-  while @devices.any((name, _) => @is_catching_up(name)) { _ = @step(@next_heartbeat) }
+  // Waiting for one client at a time saves looking at all of them after every message.
+  while @devices.any((name, _) => @is_catching_up(name)) {
+    for name in @devices.keys() {
+      while @is_catching_up(name) { _ = @step(@next_heartbeat) }
+    }
+  }
 }
 
 fn World.is_catching_up(self, name: Str) -> Bool {
@@ -204,8 +209,8 @@ fn World.roll_fate(edit self) -> Fate {
 
 fn World.crash(edit self, name: Str) {
   if name == server_name {
-    :up(running) = @server else return
-    @server = :down(running.crash())
+    if @server is :down(_) { return }
+    flip(edit @server)
   } else {
     :up(running) = @devices[name].client else return
     @devices[name].client = :down(running.crash())
@@ -213,6 +218,14 @@ fn World.crash(edit self, name: Str) {
 
   @crash_count += 1
   @record(name, :crashed)
+}
+
+// Crashes a server that's up, or restarts one that's down, without copying its log.
+fn flip(edit node: Node<Server, server.Disk>) {
+  node = match replace(edit node, :up(Server())) {
+    :up(running) => :down(running.crash())
+    :down(disk) => :up(disk.restart())
+  }
 }
 
 fn World.poll(edit self, name: Str) {
@@ -230,7 +243,13 @@ fn World.serve(edit self, sender: Str, request: Request) {
   for call in request.calls { @decide(call) }
 
   :up(running) = @server else return
-  for name, _ in @devices {
+  recipients: List<Text> = if running.log.size > version_before {
+    @devices.keys()
+  } else {
+    [sender]
+  }
+
+  for name in recipients {
     patch = running.patch_since(if name == sender { request.version } else { version_before })
     if not patch.decisions.is_empty() { @network.send(@now, :patch(name, patch)) }
   }
