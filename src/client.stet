@@ -55,6 +55,9 @@ pub fn Client.submit(edit self, command: Command, label: Str) -> Call {
   }
 
   claim if fails { identical(self, old self) }
+  claim fails
+    == ((old @view).ruling(Id { author: @saved.name, number: old @saved.issued + 1 }, command)
+      is :refused(_))
 
   call = Call { id: Id { author: @saved.name, number: @saved.issued + 1 }, command, label }
   if @view.run(call.id, command) is :refused(reason) { fail reason }
@@ -103,6 +106,16 @@ pub fn Client.receive(edit self, patch: Patch) {
 
 fn Disk.learn(edit self, decision: Decision) {
   claim @heard == old @heard + [decision]
+
+  // An accepted command leaves the queue and is reported, and others' verdicts leave the queue
+  // alone.
+  claim if decision.id.author != @name or decision.verdict is :withdrawn {
+    @pending == old @pending and @notices == old @notices
+  } else if decision.verdict is :accepted(_) {
+    (old @pending)[0].id == decision.id
+      and @pending == (old @pending)[1..]
+      and @notices == old @notices + [:confirmed((old @pending)[0])]
+  }
 
   // A rejection is reported in one notice, along with all that it takes out of the queue.
   claim if decision.id.author == @name and decision.verdict is :rejected(reason) {
