@@ -26,9 +26,11 @@ pub table Problem | message: LogLine {
 
 pub data Mistake { line_number: Int, problem: Problem }
 
+const byte_order_mark = "\u{feff}"  // Some editors begin a file with one.
+
 pub fn parse(source: [u8]) -> Script {
   var clients = Set<Text>(), steps = List<Step>(), line_number = 0
-  for line in source.split('\n') {
+  for line in (source.strip_prefix(byte_order_mark) else source).split('\n') {
     line_number += 1
     text = line.utf8() else fail Mistake { line_number, problem: :not_utf8 }
     words = text.words().list()

@@ -16,6 +16,8 @@ test "every kind of step, with comments, blank lines and CR LF" {
   ]
 }
 
+expect parse("\u{feff}clients ann").clients == ["ann"]
+
 fn mistake(source: [u8]) -> (Int, Problem)? {
   _ = parse(source) catch found { return (found.line_number, found.problem) }
   none
