@@ -22,3 +22,20 @@
 4. I hear how each of my commands ended exactly once, and with the reason if it was rejected.
 5. Nobody takes or deletes a task that's assigned to me, and no task is left without its project.
 6. Once messages get through again, everyone sees the same list as the server.
+
+## Other rules
+- A command's names are looked up on its user's screen when it's given, and never again. A name that
+  isn't there is refused, and the script goes on. So is a command for a client that has crashed.
+- Names are compared exactly, so Launch and launch are different projects.
+- A script's assignee has to be one of its clients, and no client can be called `server`.
+- A finished task can't be assigned, released or finished again. Anyone may delete it, and anyone
+  may move any task. Moving a task to the project that it's in is refused, as its title is taken.
+- A command that depends on several rejected creations is reported with the first of them.
+- A client sends each command at once. It sends all its undecided commands, and asks for what it has
+  missed, when it comes online and at each heartbeat, which is every 100 ms plus twice the jitter.
+- What a client sent before it went offline or crashed may still arrive and be decided.
+- A verdict that arrived just before a crash is shown after the restart.
+- A node that crashes by chance has an even chance of restarting at each heartbeat. One that a script
+  crashes stays down until the script restarts it or ends, and `settle` doesn't wait for it.
+- A step that changes nothing, such as restarting a node that's up, prints nothing.
+- In a random run, a step that falls to a crashed client gives no command.
