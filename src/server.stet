@@ -115,7 +115,5 @@ pub proof fn decides_once(server: Server, first: Int, second: Int) {
   claim server.log[first].id != server.log[second].id
 
   spec log = server.log
-  spec author = log[first].id.author
   prove log[..second] == log[..first] + [log[first]] + log[first + 1..second]
-  prove count_from(log[..second], author) > count_from(log[..first], author)
 }
