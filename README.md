@@ -57,7 +57,7 @@ the protocol, and `server` and `client` the two kinds of node. `world` runs them
 
 A restart replays the server's whole log, and each patch redraws a whole list, so the time for a run
 grows faster than its length. 100,000 random steps take about 8 seconds and 250,000 about 50. Adding
-5,000 tasks takes about 7.
+5,000 tasks takes about 5.
 
 ## What's proved
 These hold for every call that returns.
