@@ -41,6 +41,7 @@ pub type Ruling = allowed(Change) | refused(Reason)
 
 // Runs the command with this id, if the board allows it.
 pub fn Board.run(edit self, id: Id, command: Command) -> ignorable Ruling {
+  claim result == (old self).ruling(id, command)
   claim if result is :refused(_) { identical(self, old self) }
 
   // A task is assigned if, and only if, it's unclaimed.
@@ -77,8 +78,71 @@ spec fn has_no_orphans(board: Board) -> Bool {
   every _, task in board.tasks { board.projects.has(task.project) }
 }
 
+// Whether the reason is true of the board, and is one that stops this person's command.
+pub spec fn is_obstacle(reason: Reason, board: Board, author: Text, command: Command) -> Bool {
+  match reason {
+    :no_project => command is :delete_project(project) | :add_task(project, _) | :move(_, project)
+      and not board.projects.has(project)
+    :no_task => named_task(command) is some(task) and not board.tasks.has(task)
+    :name_taken(name) => command is :create_project(wanted)
+      and wanted == name
+      and any _, other in board.projects { other == name }
+    :title_taken(title) => match command {
+      :add_task(project, wanted) => wanted == title and has_title(board, project, title)
+      :move(task, project) =>
+        board.tasks.get(task)?.title == title and has_title(board, project, title)
+      else => false
+    }
+    :has_tasks => command is :delete_project(project)
+      and any _, task in board.tasks { task.project == project }
+    :not_assigned =>
+      command is :release(task) | :finish(task) and board.tasks.get(task)?.status == :unclaimed
+    :assigned_to(person) => command is :assign(task, _)
+        | :release(task)
+        | :finish(task)
+        | :delete_task(task)
+      and board.tasks.get(task)?.status == :assigned(person)
+      and (command is :assign(_, _) or person != author)
+    :finished_by(person) => command is :assign(task, _) | :release(task) | :finish(task)
+      and board.tasks.get(task)?.status == :done(person)
+  }
+}
+
+spec fn named_task(command: Command) -> Id? {
+  match command {
+    :create_project(_) | :delete_project(_) | :add_task(_, _) => none
+    :assign(task, _) | :release(task) | :finish(task) | :move(task, _) | :delete_task(task) => task
+  }
+}
+
+spec fn has_title(board: Board, project: Id, title: Text) -> Bool {
+  any _, task in board.tasks { task.project == project and task.title == title }
+}
+
+// The change that a command asks for. It's none if that's to a task that isn't there.
+pub spec fn intended_change(board: Board, id: Id, command: Command) -> Change? {
+  match command {
+    :create_project(name) => :put_project(id, name)
+    :delete_project(project) => :remove_project(project)
+    :add_task(project, title) => :put_task(id, Task { project, title, status: :unclaimed })
+    :assign(task, person) =>
+      :put_task(task, Task { ..try board.tasks.get(task), status: :assigned(person) })
+    :release(task) => :put_task(task, Task { ..try board.tasks.get(task), status: :unclaimed })
+    :finish(task) => :put_task(task, Task { ..try board.tasks.get(task), status: :done(id.author) })
+    :move(task, project) => :put_task(task, Task { ..try board.tasks.get(task), project })
+    :delete_task(task) => :remove_task(task)
+  }
+}
+
 // Says what the command with this id would do to the board, or why it can't be done.
 pub fn Board.ruling(self, id: Id, command: Command) -> Ruling {
+  // A command is refused only for a true reason, and is allowed only if there's none.
+  claim if result is :refused(reason) { is_obstacle(reason, self, id.author, command) }
+  claim if result is :allowed(change) {
+    intended_change(self, id, command) == change
+      and every reason: Reason { not is_obstacle(reason, self, id.author, command) }
+  }
+
   match command {
     :create_project(name) => {
       if @projects.any((_, other) => other == name) { return :refused(:name_taken(name)) }

@@ -55,9 +55,13 @@ pub fn Client.submit(edit self, command: Command, label: Str) -> Call {
   }
 
   claim if fails { identical(self, old self) }
-  claim fails
-    == ((old @view).ruling(Id { author: @saved.name, number: old @saved.issued + 1 }, command)
-      is :refused(_))
+  claim match (old @view).ruling(
+    Id { author: @saved.name, number: old @saved.issued + 1 },
+    command,
+  ) {
+    :allowed(_) => succeeds
+    :refused(reason) => fails Reason(given) and given == reason
+  }
 
   call = Call { id: Id { author: @saved.name, number: @saved.issued + 1 }, command, label }
   if @view.run(call.id, command) is :refused(reason) { fail reason }

@@ -54,6 +54,15 @@ pub fn Server.decide(edit self, call: Call) {
       == any id: Id { has_failed(old @log, id) and depends_on(call.command, id) }
   }
 
+  // Any other verdict is the board's ruling, with its change or its reason.
+  claim if @log.size > old @log.size {
+    match @log[old @log.size].verdict {
+      :accepted(change) => (old @board).ruling(call.id, call.command) == :allowed(change)
+      :rejected(reason) => (old @board).ruling(call.id, call.command) == :refused(reason)
+      :withdrawn => true
+    }
+  }
+
   if not @is_due(call.id) { return }
 
   verdict: Verdict = if call.command.needs_any(@failed) {
