@@ -17,11 +17,32 @@ pub type Disk {
   pub readonly withdrawn: List<Call> = [],
   pub readonly notices: List<Notice> = [],  // These wait here so that a crash can't lose them.
 
-  // The decisions that have arrived. It's only for the claims, and takes no space.
-  pub readonly heard: ProofOnly<List<Decision>> = proof_only([]),
+  // These are only for the claims, and take no space.
+  pub readonly heard: ProofOnly<List<Decision>> = proof_only([]),  // The decisions that arrived.
+  pub readonly given: ProofOnly<List<Call>> = proof_only([]),      // Every command that was queued.
 }
   claim @version == @heard.size
   claim is_board_after(@confirmed, @heard)
+
+  // Commands are numbered 1, 2, 3 and so on, so an id is never used twice.
+  claim @issued == @given.size
+  claim every at, call in @given { call.id.author == @name and call.id.number == at + 1 }
+
+  // The queue has only commands that the user gave, in the order that they were given.
+  claim every call in @pending { is_among(call, @given) }
+  claim every call in @withdrawn { is_among(call, @given) }
+  claim is_oldest_first(@pending)
+
+// Whether the call is one of a client's commands, which are listed by number.
+pub spec fn is_among(call: Call, given: [Call]) -> Bool {
+  1 <= call.id.number <= given.size and given[call.id.number - 1] == call
+}
+
+spec fn is_oldest_first(calls: [Call]) -> Bool {
+  every later in 0..calls.size {
+    every earlier in 0..later { calls[earlier].id.number < calls[later].id.number }
+  }
+}
 
 pub type Client { pub readonly saved: Disk, pub readonly view: Board }
   claim identical(replayed(@saved.confirmed, @saved.pending), some(@view))
@@ -51,7 +72,15 @@ pub fn Client.new(name: Str) -> Client { Client { saved: Disk { name }, view: Bo
 // Shows a command's effect and queues it. Fails with the reason if the view doesn't allow it.
 pub fn Client.submit(edit self, command: Command, label: Str) -> Call {
   claim if succeeds {
-    @saved.pending == old @saved.pending + [result] and result.command == command
+    @saved.pending == old @saved.pending + [result]
+      and result.command == command
+      and result.label == label
+  }
+
+  // It has an id that no earlier command had.
+  claim if succeeds {
+    @saved.given == old @saved.given + [result]
+      and every earlier in old @saved.given { earlier.id != result.id }
   }
 
   claim if fails { identical(self, old self) }
@@ -66,6 +95,7 @@ pub fn Client.submit(edit self, command: Command, label: Str) -> Call {
   call = Call { id: Id { author: @saved.name, number: @saved.issued + 1 }, command, label }
   if @view.run(call.id, command) is :refused(reason) { fail reason }
   @saved.issued += 1
+  @saved.given = proof_only(@saved.given + [call])
   @saved.pending.push(call)
   call
 }

@@ -132,3 +132,13 @@ test "a command that depends on two rejections is reported with the first" {
   ]
   expect team.bob.request().calls.is_empty()
 }
+
+test "an id isn't used again after a rejection or a crash" {
+  var team = Team()
+  _ = team.ann.submit(:create_project("Office"), "")
+  _ = team.ann.sync(edit team.server)
+  expect team.bob.submit(:create_project("Office"), "").id == bob(1)
+  if each(false, true) { _ = team.bob.sync(edit team.server) }
+  if each(false, true) { team.bob = team.bob.crash().restart() }
+  expect team.bob.submit(:create_project("Hiring"), "").id == bob(2)
+}
