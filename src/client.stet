@@ -102,6 +102,9 @@ pub fn Client.submit(edit self, command: Command, label: Str) -> Call {
 
 // Asks about every command that has no verdict. It's safe to send this any number of times.
 pub fn Client.request(self) -> Request {
+  claim result.version == @saved.version
+  claim every call in result.calls { is_among(call, @saved.given) }
+
   var calls = @saved.pending + @saved.withdrawn
   calls.sort_by_int(call => call.id.number)
   Request { version: @saved.version, calls }
@@ -119,6 +122,7 @@ pub fn Client.receive(edit self, patch: Patch) {
     }
   }
 
+  claim @saved.name == old @saved.name and @saved.given == old @saved.given
   claim @saved.version
     == if patch.from <= old @saved.version {
       max(old @saved.version, patch.from + patch.decisions.size)

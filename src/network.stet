@@ -30,9 +30,23 @@ pub type Network {
   pub readonly duplicated: Int = 0,
 }
 
-pub fn Network.new(faults: Faults, take rng: random.Rng) -> Network { Network { faults, rng } }
+pub fn Network.new(faults: Faults, take rng: random.Rng) -> Network {
+  claim every message: Message { not result.carries(message) }
+
+  Network { faults, rng }
+}
+
+// Whether the message is on its way.
+pub spec fn Network.carries(self, message: Message) -> Bool {
+  any packet in @in_flight.items() { packet.message == message }
+}
 
 pub fn Network.send(edit self, now: Int, take message: Message) {
+  // The network never makes up or alters a message.
+  claim every other: Message {
+    if @carries(other) { (old self).carries(other) or other == old message }
+  }
+
   @sent += 1
   if @rng.below(100) < @faults.loss {
     @lost += 1
@@ -54,6 +68,11 @@ fn Network.launch(edit self, now: Int, take message: Message) {
 
 // Removes the next packet, if it arrives by the deadline.
 pub fn Network.next_by(edit self, deadline: Int) -> Packet? {
+  claim if result is some(packet) { (old self).carries(packet.message) }
+  claim every other: Message {
+    if @carries(other) { (old self).carries(other) }
+  }
+
   if (try @in_flight.peek()).arrival > deadline { return none }
   @in_flight.pop(arrives_first)
 }

@@ -2,11 +2,11 @@
 import random
 import ./actions { Action }
 import ./board { Board }
-import ./client { Client }
+import ./client { Client, is_among }
 import ./commands { Call }
 import ./events { Entry, Event }
-import ./messages { Decision, Patch, Request }
-import ./network { Faults, Network }
+import ./messages { Decision, Patch, Request, is_part_of }
+import ./network { Faults, Message, Network }
 import ./screen
 import ./server { Server }
 
@@ -32,6 +32,41 @@ pub type World {
   faults: Faults,
   next_heartbeat: Int,
   entries: List<Entry> = [],
+}
+  // Whatever is lost, repeated or delayed, and whoever crashes, no client strays from the server.
+  claim every name, device in @devices {
+    saved_by(device).name == name and is_in_step(saved_by(device), log_of(@server))
+  }
+
+  claim every message: Message {
+    if @network.carries(message) { is_genuine(message, @devices, log_of(@server)) }
+  }
+
+pub spec fn saved_by(device: Device) -> client.Disk {
+  match device.client {
+    :up(running) => running.saved
+    :down(disk) => disk
+  }
+}
+
+pub spec fn log_of(node: Node<Server, server.Disk>) -> [Decision] {
+  match node {
+    :up(running) => running.log
+    :down(disk) => disk.log
+  }
+}
+
+// Whether what a client has heard is the start of the server's log.
+spec fn is_in_step(saved: client.Disk, log: [Decision]) -> Bool { saved.heard.is_prefix_of(log) }
+
+// Whether a request has only its sender's own commands, or a patch only what the server has logged.
+spec fn is_genuine(message: Message, devices: Map<Text, Device>, log: [Decision]) -> Bool {
+  match message {
+    :request(name, request) => devices.get(name) is some(device)
+      and request.version <= log.size
+      and every call in request.calls { is_among(call, saved_by(device).given) }
+    :patch(name, patch) => devices.has(name) and is_part_of(patch, log)
+  }
 }
 
 // Whether a crash comes as a node handles something. Either way, nothing is sent or shown.
@@ -233,12 +268,16 @@ fn World.poll(edit self, name: Str) {
 }
 
 fn World.send_request(edit self, name: Str, take request: Request) {
+  proved require is_genuine(:request(name, request), @devices, log_of(@server))
+
   if @devices[name].is_online { @network.send(@now, :request(name, request)) }
 }
 
 // The server decides what's new in a request. The sender gets all that it has missed, and the
 // others get the new decisions.
 fn World.serve(edit self, sender: Str, request: Request) {
+  proved require is_genuine(:request(sender, request), @devices, log_of(@server))
+
   version_before = @log().size
   for call in request.calls { @decide(call) }
 
@@ -269,6 +308,8 @@ fn World.decide(edit self, call: Call) {
 }
 
 fn World.deliver(edit self, name: Str, patch: Patch) {
+  proved require is_part_of(patch, log_of(@server))
+
   if not @devices[name].is_online { return }
 
   fate = @roll_fate()
