@@ -1,7 +1,8 @@
 // A client, which shows its user's commands at once and hears the verdicts later.
 import ./board { Board, Reason }
 import ./commands { Call, Command, Id, depends_on }
-import ./messages { Decision, Patch, Request, is_board_after, is_part_of }
+import ./history { is_board_after }
+import ./messages { Decision, Patch, Request, is_part_of }
 
 // How one of the user's commands ended.
 pub type Notice = confirmed(Call) | rejected(Call, Reason, withdrawn: List<Call>)

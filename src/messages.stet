@@ -1,5 +1,5 @@
 // What the clients and the server send each other. Any message may be lost, repeated or overtaken.
-import ./board { Board, Change, Reason, Task }
+import ./board { Change, Reason }
 import ./commands { Call, Id }
 
 pub type Verdict =
@@ -20,29 +20,4 @@ pub data Patch { from: Size, decisions: List<Decision> }
 pub spec fn is_part_of(patch: Patch, log: [Decision]) -> Bool {
   end = patch.from + patch.decisions.size
   end <= log.size and patch.decisions == log[patch.from..end]
-}
-
-// Whether the board is what the log's accepted changes add up to, with each applied once, in order.
-pub spec fn is_board_after(board: Board, log: [Decision]) -> Bool {
-  every id: Id {
-    board.projects.get(id) == project_after(log, id) and board.tasks.get(id) == task_after(log, id)
-  }
-}
-
-spec fn project_after(log: [Decision], id: Id) -> Text? {
-  last = try log.last()
-  match last.verdict {
-    :accepted(:put_project(changed, name)) if changed == id => name
-    :accepted(:remove_project(changed)) if changed == id => none
-    else => project_after(log[..log.size - 1], id)
-  }
-}
-
-spec fn task_after(log: [Decision], id: Id) -> Task? {
-  last = try log.last()
-  match last.verdict {
-    :accepted(:put_task(changed, task)) if changed == id => task
-    :accepted(:remove_task(changed)) if changed == id => none
-    else => task_after(log[..log.size - 1], id)
-  }
 }

@@ -1,7 +1,8 @@
 // The server, which has the last word. All that it saves is a log of its decisions.
 import ./board { Board }
 import ./commands { Call, Id, depends_on }
-import ./messages { Decision, Patch, Verdict, is_board_after, is_part_of }
+import ./history { count_from, has_failed, is_board_after, is_in_order }
+import ./messages { Decision, Patch, Verdict, is_part_of }
 
 pub type Server {
   pub readonly log: List<Decision> = [],
@@ -19,21 +20,6 @@ pub type Server {
 // What's left of a server that has crashed.
 pub type Disk { pub readonly log: List<Decision> }
   claim is_in_order(@log)
-
-pub spec fn count_from(log: [Decision], author: Text) -> Int {
-  log.count(decision => decision.id.author == author)
-}
-
-// Each client's commands appear as 1, 2, 3 and so on, with no gaps and no repeats.
-pub spec fn is_in_order(log: [Decision]) -> Bool {
-  every at in 0..log.size {
-    log[at].id.number == count_from(log[..at], log[at].id.author) + 1
-  }
-}
-
-spec fn has_failed(log: [Decision], id: Id) -> Bool {
-  log.any(decision => decision.id == id and decision.verdict is not :accepted(_))
-}
 
 pub fn Server.new() -> Server { Server {} }
 

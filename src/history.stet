@@ -1,0 +1,44 @@
+// What a log of decisions means. These terms are only for the server's and the clients' claims.
+import ./board { Board, Task }
+import ./commands { Id }
+import ./messages { Decision }
+
+pub spec fn count_from(log: [Decision], author: Text) -> Int {
+  log.count(decision => decision.id.author == author)
+}
+
+// Each client's commands appear as 1, 2, 3 and so on, with no gaps and no repeats.
+pub spec fn is_in_order(log: [Decision]) -> Bool {
+  every at in 0..log.size {
+    log[at].id.number == count_from(log[..at], log[at].id.author) + 1
+  }
+}
+
+pub spec fn has_failed(log: [Decision], id: Id) -> Bool {
+  log.any(decision => decision.id == id and decision.verdict is not :accepted(_))
+}
+
+// Whether the board is what the log's accepted changes add up to, with each applied once, in order.
+pub spec fn is_board_after(board: Board, log: [Decision]) -> Bool {
+  every id: Id {
+    board.projects.get(id) == project_after(log, id) and board.tasks.get(id) == task_after(log, id)
+  }
+}
+
+spec fn project_after(log: [Decision], id: Id) -> Text? {
+  last = try log.last()
+  match last.verdict {
+    :accepted(:put_project(changed, name)) if changed == id => name
+    :accepted(:remove_project(changed)) if changed == id => none
+    else => project_after(log[..log.size - 1], id)
+  }
+}
+
+spec fn task_after(log: [Decision], id: Id) -> Task? {
+  last = try log.last()
+  match last.verdict {
+    :accepted(:put_task(changed, task)) if changed == id => task
+    :accepted(:remove_task(changed)) if changed == id => none
+    else => task_after(log[..log.size - 1], id)
+  }
+}
