@@ -74,6 +74,12 @@ pub fn Action.resolve(self, view: Board) -> Command {
 }
 
 fn find_project(view: Board, name: Str) -> Id {
+  // It finds the only project of that name, and fails only if there's none.
+  claim succeeds == any _, other in view.projects { other == name }
+  claim if succeeds {
+    every id: Id { (view.projects.get(id) == name) == (id == result) }
+  }
+
   for id, other in view.projects {
     if other == name { return id }
   }
@@ -81,7 +87,19 @@ fn find_project(view: Board, name: Str) -> Id {
   fail Reason.no_project
 }
 
+spec fn is_at(path: TaskPath, view: Board, id: Id) -> Bool {
+  view.tasks.get(id) is some(task)
+    and task.title == path.title
+    and view.projects.get(task.project) == path.project
+}
+
 fn find_task(view: Board, path: TaskPath) -> Id {
+  // It finds the only task at that path, and fails only if there's none.
+  claim succeeds == any id: Id { is_at(path, view, id) }
+  claim if succeeds {
+    every id: Id { is_at(path, view, id) == (id == result) }
+  }
+
   project = find_project(view, path.project)
   for id, task in view.tasks {
     if task.title == path.title and task.project == project { return id }

@@ -1,5 +1,5 @@
 import ./board { Task }
-import ./helpers { ann }
+import ./helpers { ann, board_of }
 
 fn read_words(line: Str) -> Action? { parse(line.words().list()) }
 
@@ -27,13 +27,13 @@ test "a malformed action is refused" {
 }
 
 fn resolved(line: Str) -> Command {
-  view = Board {
-    projects: Map.of_pairs([(ann(1), "A"), (ann(2), "B"), (ann(3), "C")]),
-    tasks: Map.of_pairs([
-      (ann(4), Task { project: ann(1), title: "Docs", status: :unclaimed }),
-      (ann(5), Task { project: ann(2), title: "Docs", status: :unclaimed }),
-    ]),
-  }
+  view = board_of([
+    :put_project(ann(1), "A"),
+    :put_project(ann(2), "B"),
+    :put_project(ann(3), "C"),
+    :put_task(ann(4), Task { project: ann(1), title: "Docs", status: :unclaimed }),
+    :put_task(ann(5), Task { project: ann(2), title: "Docs", status: :unclaimed }),
+  ])
 
   (read_words(line) else panic("not an action")).resolve(view)
 }

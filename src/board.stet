@@ -4,10 +4,28 @@ import ./commands { Command, Id }
 pub type Status = unclaimed | assigned(Text) | done(Text)
 pub data Task { project: Id, title: Text, status: Status }
 
-pub data Board {
-  projects: Map<Id, Text> = Map(),  // Each project's name.
-  tasks: Map<Id, Task> = Map(),
+pub type Board {
+  pub readonly projects: Map<Id, Text> = Map(),  // Each project's name.
+  pub readonly tasks: Map<Id, Task> = Map(),
 }
+  // No task is without its project.
+  claim every _, task in @tasks { @projects.has(task.project) }
+
+  // No two projects share a name, and no two tasks in a project share a title.
+  claim every id, name in @projects {
+    every other_id, other in @projects { other_id == id or other != name }
+  }
+
+  claim every id, task in @tasks {
+    every other_id, other in @tasks {
+      other_id == id or other.project != task.project or other.title != task.title
+    }
+  }
+
+pub fn Board.new() -> Board { Board {} }
+
+// Whether a project or a task has this id.
+pub spec fn Board.has(self, id: Id) -> Bool { @projects.has(id) or @tasks.has(id) }
 
 // What a command did. A patch carries these, so a client never has to judge others' commands.
 pub type Change = put_project(Id, Text) | remove_project(Id) | put_task(Id, Task) | remove_task(Id)
@@ -60,8 +78,6 @@ pub fn Board.run(edit self, id: Id, command: Command) -> ignorable Ruling {
     }
   }
 
-  claim if has_no_orphans(old self) { has_no_orphans(self) }
-
   ruling = @ruling(id, command)
   if ruling is :allowed(change) { @apply(change) }
   ruling
@@ -72,10 +88,6 @@ pub fn Board.after(self, id: Id, command: Command) -> Board? {
   var board = self
   board.run(id, command)
   board
-}
-
-spec fn has_no_orphans(board: Board) -> Bool {
-  every _, task in board.tasks { board.projects.has(task.project) }
 }
 
 // Whether the reason is true of the board, and is one that stops this person's command.
@@ -143,6 +155,8 @@ pub fn Board.ruling(self, id: Id, command: Command) -> Ruling {
       and every reason: Reason { not is_obstacle(reason, self, id.author, command) }
   }
 
+  claim if result is :allowed(change) { @can_take(change) and @adds_only(change, id) }
+
   match command {
     :create_project(name) => {
       if @projects.any((_, other) => other == name) { return :refused(:name_taken(name)) }
@@ -202,7 +216,26 @@ fn Status.as_reason(self) -> Reason {
   }
 }
 
+// Whether the change would leave every task in a project, and no name or title used twice.
+pub spec fn Board.can_take(self, change: Change) -> Bool {
+  match change {
+    :put_project(_, name) => every _, other in @projects { other != name }
+    :remove_project(id) => every _, task in @tasks { task.project != id }
+    :put_task(id, task) => @projects.has(task.project) and every other_id, other in @tasks {
+      other_id == id or other.project != task.project or other.title != task.title
+    }
+    :remove_task(_) => true
+  }
+}
+
+// Whether anything that the change adds to the board has this id.
+pub spec fn Board.adds_only(self, change: Change, id: Id) -> Bool {
+  if change is :put_project(target, _) | :put_task(target, _) { target == id or @has(target) }
+}
+
 pub fn Board.apply(edit self, change: Change) {
+  proved require @can_take(change)
+
   match change {
     :put_project(id, name) => @projects[id] = name
     :remove_project(id) => @projects.swap_remove(id)

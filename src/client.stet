@@ -1,8 +1,8 @@
 // A client, which shows its user's commands at once and hears the verdicts later.
 import ./board { Board, Reason }
 import ./commands { Call, Command, Id, depends_on }
-import ./history { is_board_after }
-import ./messages { Decision, Patch, Request, is_part_of }
+import ./history { is_board_after, is_safe, is_safe_after }
+import ./messages { Decision, Patch, Request, is_part_of, news }
 
 // How one of the user's commands ended.
 pub type Notice = confirmed(Call) | rejected(Call, Reason, withdrawn: List<Call>)
@@ -10,10 +10,10 @@ pub type Notice = confirmed(Call) | rejected(Call, Reason, withdrawn: List<Call>
 // All that a client saves. Each of the client's methods is one transaction on it.
 pub type Disk {
   pub readonly name: Text,
-  pub readonly issued: Size = 0,             // How many commands have been queued.
-  pub readonly version: Size = 0,            // How many of the server's decisions have arrived.
-  pub readonly confirmed: Board = Board {},  // The server's board at that version.
-  pub readonly pending: List<Call> = [],     // The commands that have no verdict, oldest first.
+  pub readonly issued: Size = 0,            // How many commands have been queued.
+  pub readonly version: Size = 0,           // How many of the server's decisions have arrived.
+  pub readonly confirmed: Board = Board(),  // The server's board at that version.
+  pub readonly pending: List<Call> = [],    // The commands that have no verdict, oldest first.
   // These aren't replayed, but the server has yet to decide them.
   pub readonly withdrawn: List<Call> = [],
   pub readonly notices: List<Notice> = [],  // These wait here so that a crash can't lose them.
@@ -68,7 +68,7 @@ fn replay(confirmed: Board, pending: [Call]) -> Board {
   view
 }
 
-pub fn Client.new(name: Str) -> Client { Client { saved: Disk { name }, view: Board {} } }
+pub fn Client.new(name: Str) -> Client { Client { saved: Disk { name }, view: Board() } }
 
 // Shows a command's effect and queues it. Fails with the reason if the view doesn't allow it.
 pub fn Client.submit(edit self, command: Command, label: Str) -> Call {
@@ -115,6 +115,8 @@ pub fn Client.request(self) -> Request {
 // ignores a patch that has nothing new, or that has overtaken another, since a later request makes
 // up for it.
 pub fn Client.receive(edit self, patch: Patch) {
+  proved require is_safe(@saved.heard + news(patch, @saved.version))
+
   // Whichever parts of the server's log arrive, in whatever order, the client holds the start of
   // it.
   claim every log: List<Decision> {
@@ -144,6 +146,8 @@ pub fn Client.receive(edit self, patch: Patch) {
 }
 
 fn Disk.learn(edit self, decision: Decision) {
+  proved require is_safe_after(@heard, decision)
+
   claim @heard == old @heard + [decision]
 
   // An accepted command leaves the queue and is reported, and others' verdicts leave the queue

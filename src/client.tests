@@ -71,7 +71,7 @@ test "patches may come early, twice, or overlapping" {
   _ = team.ann.sync(edit team.server)
 
   cy.receive(team.server.patch_since(2))
-  expect cy.saved.version == 0 and cy.view == Board {}
+  expect cy.saved.version == 0 and cy.view == Board()
   cy.receive(first)
   cy.receive(team.server.patch_since(1))
   cy.receive(first)

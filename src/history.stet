@@ -42,3 +42,30 @@ spec fn task_after(log: [Decision], id: Id) -> Task? {
     else => task_after(log[..log.size - 1], id)
   }
 }
+
+// Whether each accepted change in the log was safe to make on the board as it then stood.
+pub spec fn is_safe(log: [Decision]) -> Bool {
+  every at in 0..log.size { is_safe_after(log[..at], log[at]) }
+}
+
+pub spec fn is_safe_after(log: [Decision], decision: Decision) -> Bool {
+  if decision.verdict is :accepted(change) {
+    every board: Board {
+      if is_board_after(board, log) {
+        board.can_take(change) and board.adds_only(change, decision.id)
+      }
+    }
+  }
+}
+
+// Boards that a log adds up to differ only in their maps' order, so one of them can stand for all.
+pub proof fn stays_safe(log: [Decision], board: Board, decision: Decision) {
+  require is_safe(log) and is_board_after(board, log)
+  require if decision.verdict is :accepted(change) {
+    board.can_take(change) and board.adds_only(change, decision.id)
+  }
+
+  claim is_safe(log + [decision])
+
+  prove is_safe_after(log, decision)
+}

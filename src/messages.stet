@@ -21,3 +21,10 @@ pub spec fn is_part_of(patch: Patch, log: [Decision]) -> Bool {
   end = patch.from + patch.decisions.size
   end <= log.size and patch.decisions == log[patch.from..end]
 }
+
+// What a patch adds for a client that has this version. One that has overtaken another adds
+// nothing.
+pub spec fn news(patch: Patch, version: Int) -> [Decision] {
+  seen = version - patch.from
+  if 0 <= seen < patch.decisions.size { patch.decisions[seen..] } else { [] }
+}

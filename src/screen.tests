@@ -1,13 +1,12 @@
-import ./helpers { ann, bob }
+import ./helpers { ann, board_of, bob }
 
 fn sample() -> Board {
-  Board {
-    projects: Map.of_pairs([(ann(1), "Launch-2"), (ann(2), "Launch")]),
-    tasks: Map.of_pairs([
-      (ann(3), Task { project: ann(2), title: "Logo", status: :done("bob") }),
-      (ann(4), Task { project: ann(2), title: "Docs", status: :unclaimed }),
-    ]),
-  }
+  board_of([
+    :put_project(ann(1), "Launch-2"),
+    :put_project(ann(2), "Launch"),
+    :put_task(ann(3), Task { project: ann(2), title: "Logo", status: :done("bob") }),
+    :put_task(ann(4), Task { project: ann(2), title: "Docs", status: :unclaimed }),
+  ])
 }
 
 expect rows(sample())

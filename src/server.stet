@@ -1,25 +1,25 @@
 // The server, which has the last word. All that it saves is a log of its decisions.
 import ./board { Board }
 import ./commands { Call, Id, depends_on }
-import ./history { count_from, has_failed, is_board_after, is_in_order }
+import ./history { count_from, has_failed, is_board_after, is_in_order, is_safe, stays_safe }
 import ./messages { Decision, Patch, Verdict, is_part_of }
 
 pub type Server {
   pub readonly log: List<Decision> = [],
 
   // These are in memory, and are worked out from the log after a crash.
-  pub readonly board: Board = Board {},
+  pub readonly board: Board = Board(),
   decided: Map<Text, Int> = Map(),  // How many of each client's commands have been decided.
   failed: Set<Id> = Set(),          // The commands that were rejected or withdrawn.
 }
-  claim is_in_order(@log)
+  claim is_in_order(@log) and is_safe(@log)
   claim every author: Text { (@decided.get(author) else 0) == count_from(@log, author) }
   claim is_board_after(@board, @log)
   claim every id: Id { @failed.has(id) == has_failed(@log, id) }
 
 // What's left of a server that has crashed.
 pub type Disk { pub readonly log: List<Decision> }
-  claim is_in_order(@log)
+  claim is_in_order(@log) and is_safe(@log)
 
 pub fn Server.new() -> Server { Server {} }
 
@@ -60,6 +60,7 @@ pub fn Server.decide(edit self, call: Call) {
     }
   }
 
+  proof stays_safe(@log, old @board, Decision { id: call.id, verdict })
   if verdict is not :accepted(_) { @failed.add(call.id) }
   @decided[call.id.author] = call.id.number
   @log.push(Decision { id: call.id, verdict })
@@ -84,7 +85,7 @@ pub fn Server.crash(take self) -> Disk {
 pub fn Disk.restart(take self) -> Server {
   claim result.log == old @log
 
-  var board = Board {}, decided = Map<Text, Int>(), failed = Set<Id>()
+  var board = Board(), decided = Map<Text, Int>(), failed = Set<Id>()
   for at, decision in @log {
     invariant every author: Text {
       (decided.get(author) else 0) == count_from(@log[..at], author)

@@ -25,7 +25,7 @@ test "a rejection stands even if the command would work by now" {
   server.decide(call(bob(1), :create_project("Launch")))
   expect server.log.map(decision => decision.id) == [ann(1), bob(1), ann(2)]
   expect server.log[1].verdict == :rejected(:name_taken("Launch"))
-  expect server.board == Board {}
+  expect server.board == Board()
 }
 
 test "a command that overtakes another isn't decided until it's sent again" {

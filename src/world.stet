@@ -17,7 +17,7 @@ pub type Node<Running, Disk> = up(Running) | down(Disk)
 
 pub type Device {
   pub readonly client: Node<Client, client.Disk>,
-  pub readonly shown: Board = Board {},  // What was last drawn on its screen.
+  pub readonly shown: Board = Board(),  // What was last drawn on its screen.
   pub readonly is_online: Bool = true,
 }
 
