@@ -1,7 +1,7 @@
 // A client, which shows its user's commands at once and hears the verdicts later.
 import ./board { Board, Reason }
 import ./commands { Call, Command, Id, depends_on }
-import ./history { is_board_after, is_safe, is_safe_after }
+import ./history { is_board_after, is_made_by, is_safe, is_safe_after }
 import ./messages { Decision, Patch, Request, is_part_of, news }
 
 // How one of the user's commands ended.
@@ -23,7 +23,7 @@ pub type Disk {
   pub readonly given: ProofOnly<List<Call>> = proof_only([]),      // Every command that was queued.
 }
   claim @version == @heard.size
-  claim is_board_after(@confirmed, @heard)
+  claim is_board_after(@confirmed, @heard) and is_made_by(@confirmed, @heard)
 
   // Commands are numbered 1, 2, 3 and so on, so an id is never used twice.
   claim @issued == @given.size

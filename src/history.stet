@@ -18,6 +18,17 @@ pub spec fn has_failed(log: [Decision], id: Id) -> Bool {
   log.any(decision => decision.id == id and decision.verdict is not :accepted(_))
 }
 
+pub spec fn was_accepted(log: [Decision], id: Id) -> Bool {
+  log.any(decision => decision.id == id and decision.verdict is :accepted(_))
+}
+
+// Whether each project and task on the board was made by a command that the log accepts.
+pub spec fn is_made_by(board: Board, log: [Decision]) -> Bool {
+  every id: Id {
+    if board.has(id) { was_accepted(log, id) }
+  }
+}
+
 // Whether the board is what the log's accepted changes add up to, with each applied once, in order.
 pub spec fn is_board_after(board: Board, log: [Decision]) -> Bool {
   every id: Id {
@@ -68,4 +79,15 @@ pub proof fn stays_safe(log: [Decision], board: Board, decision: Decision) {
   claim is_safe(log + [decision])
 
   prove is_safe_after(log, decision)
+}
+
+// A command that's in the log is no later than its client's latest, and has just one verdict.
+pub proof fn verdict_is_final(log: [Decision], id: Id) {
+  require is_in_order(log)
+
+  claim (was_accepted(log, id) or has_failed(log, id))
+    == (1 <= id.number <= count_from(log, id.author))
+  claim not (was_accepted(log, id) and has_failed(log, id))
+
+  if log.size > 0 { verdict_is_final(log[..log.size - 1], id) }
 }

@@ -1,7 +1,10 @@
 // The server, which has the last word. All that it saves is a log of its decisions.
 import ./board { Board }
 import ./commands { Call, Id, depends_on }
-import ./history { count_from, has_failed, is_board_after, is_in_order, is_safe, stays_safe }
+import ./history {
+  count_from, has_failed, is_board_after, is_in_order, is_made_by, is_safe, stays_safe,
+  verdict_is_final,
+}
 import ./messages { Decision, Patch, Verdict, is_part_of }
 
 pub type Server {
@@ -14,7 +17,7 @@ pub type Server {
 }
   claim is_in_order(@log) and is_safe(@log)
   claim every author: Text { (@decided.get(author) else 0) == count_from(@log, author) }
-  claim is_board_after(@board, @log)
+  claim is_board_after(@board, @log) and is_made_by(@board, @log)
   claim every id: Id { @failed.has(id) == has_failed(@log, id) }
 
 // What's left of a server that has crashed.
@@ -49,7 +52,16 @@ pub fn Server.decide(edit self, call: Call) {
     }
   }
 
+  // Whatever the call is, it can't take or delete a task that's assigned to someone else.
+  claim every id, task in old @board.tasks {
+    if task.status is :assigned(person) and person != call.id.author {
+      @board.tasks.get(id)?.status == :assigned(person)
+    }
+  }
+
   if not @is_due(call.id) { return }
+
+  proof verdict_is_final(@log, call.id)
 
   verdict: Verdict = if call.command.needs_any(@failed) {
     :withdrawn
@@ -91,7 +103,7 @@ pub fn Disk.restart(take self) -> Server {
       (decided.get(author) else 0) == count_from(@log[..at], author)
     }
 
-    invariant is_board_after(board, @log[..at])
+    invariant is_board_after(board, @log[..at]) and is_made_by(board, @log[..at])
     invariant every id: Id { failed.has(id) == has_failed(@log[..at], id) }
 
     decided[decision.id.author] = decision.id.number

@@ -63,3 +63,13 @@ test "a patch has the decisions since a version" {
   expect server.patch_since(1) == Patch { from: 1, decisions: [deletion] }
   expect server.patch_since(2).decisions.is_empty()
 }
+
+test "a creation can't replace a task by using its id again" {
+  var server = Server()
+  server.decide(call(bob(1), :create_project("Launch")))
+  server.decide(call(bob(2), :add_task(bob(1), "Docs")))
+  server.decide(call(ann(1), :assign(bob(2), "ann")))
+  server.maybe_crash()
+  server.decide(call(bob(2), :add_task(bob(1), "Logo")))
+  expect server.log.size == 3 and server.board.tasks[bob(2)].status == :assigned("ann")
+}
