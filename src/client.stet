@@ -1,7 +1,12 @@
 // A client, which shows its user's commands at once and hears the verdicts later.
+part proofs/client
+
 import ./board { Board, Reason }
 import ./commands { Call, Command, Id, depends_on }
-import ./history { is_board_after, is_made_by, is_safe, is_safe_after }
+import ./history {
+  answers, count_from, has_failed, is_answer, is_board_after, is_doomed, is_in_order, is_made_by,
+  is_safe, is_safe_after, verdict_is_final, was_accepted,
+}
 import ./messages { Decision, Patch, Request, is_part_of, news }
 
 // How one of the user's commands ended.
@@ -29,10 +34,39 @@ pub type Disk {
   claim @issued == @given.size
   claim every at, call in @given { call.id.author == @name and call.id.number == at + 1 }
 
-  // The queue has only commands that the user gave, in the order that they were given.
-  claim every call in @pending { is_among(call, @given) }
-  claim every call in @withdrawn { is_among(call, @given) }
-  claim is_oldest_first(@pending)
+  // Each command that has no verdict is either pending or withdrawn, and no other command is.
+  claim is_in_order(@heard) and count_from(@heard, @name) <= @given.size
+  claim every call in @pending { is_undecided(call, @name, @given, @heard) }
+  claim every call in @withdrawn { is_undecided(call, @name, @given, @heard) }
+  claim every at in count_from(@heard, @name)..@given.size {
+    @pending.has(@given[at]) != @withdrawn.has(@given[at])
+  }
+  claim is_oldest_first(@pending) and is_oldest_first(@withdrawn)
+
+  // A pending command depends only on ones that were accepted, or are pending ahead of it.
+  claim every call in @pending {
+    every id: Id {
+      if depends_on(call.command, id) { was_accepted(@heard, id) or is_ahead(id, call, @pending) }
+    }
+  }
+
+  claim every call in @withdrawn { is_cut_off(call, @withdrawn, @heard) }
+
+// Whether the command depends on one that failed, or on one that's withdrawn ahead of it.
+spec fn is_cut_off(call: Call, withdrawn: [Call], heard: [Decision]) -> Bool {
+  any id: Id {
+    depends_on(call.command, id) and (has_failed(heard, id) or is_ahead(id, call, withdrawn))
+  }
+}
+
+spec fn is_undecided(call: Call, name: Text, given: [Call], heard: [Decision]) -> Bool {
+  is_among(call, given) and call.id.number > count_from(heard, name)
+}
+
+// Whether the id is that of one of the calls, and one that was given before this call.
+spec fn is_ahead(id: Id, call: Call, calls: [Call]) -> Bool {
+  id.number < call.id.number and any other in calls { other.id == id }
+}
 
 // Whether the call is one of a client's commands, which are listed by number.
 pub spec fn is_among(call: Call, given: [Call]) -> Bool {
@@ -47,6 +81,16 @@ spec fn is_oldest_first(calls: [Call]) -> Bool {
 
 pub type Client { pub readonly saved: Disk, pub readonly view: Board }
   claim identical(replayed(@saved.confirmed, @saved.pending), some(@view))
+  claim has_only(@view, @saved.confirmed, @saved.pending)
+
+// Whether each project and task in the view is confirmed, or comes from a pending command.
+spec fn has_only(view: Board, confirmed: Board, pending: [Call]) -> Bool {
+  every id: Id {
+    if view.has(id) {
+      confirmed.has(id) or any call in pending { call.id == id }
+    }
+  }
+}
 
 // The board after these commands have been run in order. It's none only if memory would run out.
 spec fn replayed(board: Board, calls: [Call]) -> Board? {
@@ -57,10 +101,12 @@ spec fn replayed(board: Board, calls: [Call]) -> Board? {
 // A command that no longer works has no effect, but the server may yet accept it.
 fn replay(confirmed: Board, pending: [Call]) -> Board {
   claim identical(replayed(confirmed, pending), some(result))
+  claim has_only(result, confirmed, pending)
 
   var view = confirmed
   for at, call in pending {
     invariant identical(replayed(confirmed, pending[..at]), some(view))
+    invariant has_only(view, confirmed, pending[..at])
 
     view.run(call.id, call.command)
   }
@@ -111,11 +157,16 @@ pub fn Client.request(self) -> Request {
   Request { version: @saved.version, calls }
 }
 
+// Whether the log is one that a server could have, given only this client's real commands.
+pub spec fn can_hear(saved: Disk, log: [Decision]) -> Bool {
+  is_in_order(log) and is_safe(log) and answers(log, saved.name, saved.given)
+}
+
 // Rewinds to the server's state, brings that up to date, and replays what's still pending. It
 // ignores a patch that has nothing new, or that has overtaken another, since a later request makes
 // up for it.
 pub fn Client.receive(edit self, patch: Patch) {
-  proved require is_safe(@saved.heard + news(patch, @saved.version))
+  proved require can_hear(@saved, @saved.heard + news(patch, @saved.version))
 
   // Whichever parts of the server's log arrive, in whatever order, the client holds the start of
   // it.
@@ -146,9 +197,10 @@ pub fn Client.receive(edit self, patch: Patch) {
 }
 
 fn Disk.learn(edit self, decision: Decision) {
-  proved require is_safe_after(@heard, decision)
+  proved require decision.id.number == count_from(@heard, decision.id.author) + 1
+  proved require is_safe_after(@heard, decision) and is_answer(@heard, decision, @name, @given)
 
-  claim @heard == old @heard + [decision]
+  claim @heard == old @heard + [decision] and @name == old @name and @given == old @given
 
   // An accepted command leaves the queue and is reported, and others' verdicts leave the queue
   // alone.
@@ -169,6 +221,12 @@ fn Disk.learn(edit self, decision: Decision) {
       and is_split((old @pending)[1..], decision.id, @pending, withdrawn)
   }
 
+  prove if decision.id.author == @name {
+    (if decision.verdict is :withdrawn { @withdrawn } else { @pending }).first()?.id == decision.id
+  } by {
+    oldest_comes_first(self)
+  }
+
   @version += 1
   @heard = proof_only(@heard + [decision])
   if decision.verdict is :accepted(change) { @confirmed.apply(change) }
@@ -179,8 +237,8 @@ fn Disk.learn(edit self, decision: Decision) {
     :rejected(reason) => {
       call = remove_oldest(edit @pending, decision.id)
       dependents = remove_dependents(edit @pending, decision.id)
-      @withdrawn.extend(dependents)
-      @withdrawn.sort_by_int(each => each.id.number)
+      proof dependents_are_cut_off(old self, decision, dependents)
+      merge(edit @withdrawn, dependents)
       @notices.push(:rejected(call, reason, dependents))
     }
     // The rejection that caused this came earlier in the log, so the user has been told.
@@ -188,9 +246,28 @@ fn Disk.learn(edit self, decision: Decision) {
   }
 }
 
+// Adds the commands to a list, and keeps that in the order that they were given.
+fn merge(edit calls: List<Call>, more: [Call]) {
+  proved require is_oldest_first(calls) and is_oldest_first(more)
+  proved require every a in calls {
+    every b in more { a.id.number != b.id.number }
+  }
+
+  claim is_oldest_first(calls)
+  claim every call: Call { calls.has(call) == ((old calls).has(call) or more.has(call)) }
+
+  calls.extend(more)
+  prove every i in 0..calls.size {
+    every j in 0..i { calls[i].id.number != calls[j].id.number }
+  }
+
+  calls.sort_by_int(call => call.id.number)
+}
+
 // The server decides a client's commands in order, so a verdict is always for the oldest.
 fn remove_oldest(edit calls: List<Call>, id: Id) -> Call {
   require calls.size > 0 and calls[0].id == id
+  proved require calls.size > 0 and calls[0].id == id
 
   calls.remove(0)
 }

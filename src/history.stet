@@ -1,6 +1,6 @@
 // What a log of decisions means. These terms are only for the server's and the clients' claims.
 import ./board { Board, Task }
-import ./commands { Id }
+import ./commands { Call, Command, Id, depends_on }
 import ./messages { Decision }
 
 pub spec fn count_from(log: [Decision], author: Text) -> Int {
@@ -20,6 +20,23 @@ pub spec fn has_failed(log: [Decision], id: Id) -> Bool {
 
 pub spec fn was_accepted(log: [Decision], id: Id) -> Bool {
   log.any(decision => decision.id == id and decision.verdict is :accepted(_))
+}
+
+// Whether the command depends on one that was rejected or withdrawn.
+pub spec fn is_doomed(command: Command, log: [Decision]) -> Bool {
+  any id: Id { has_failed(log, id) and depends_on(command, id) }
+}
+
+// Whether the log decides only commands that this client gave, and withdraws just the doomed ones.
+pub spec fn answers(log: [Decision], name: Text, given: [Call]) -> Bool {
+  every at in 0..log.size { is_answer(log[..at], log[at], name, given) }
+}
+
+pub spec fn is_answer(log: [Decision], decision: Decision, name: Text, given: [Call]) -> Bool {
+  if decision.id.author == name {
+    1 <= decision.id.number <= given.size
+      and (decision.verdict is :withdrawn) == is_doomed(given[decision.id.number - 1].command, log)
+  }
 }
 
 // Whether each project and task on the board was made by a command that the log accepts.

@@ -1,8 +1,8 @@
 // The server, which has the last word. All that it saves is a log of its decisions.
 import ./board { Board }
-import ./commands { Call, Id, depends_on }
+import ./commands { Call, Id }
 import ./history {
-  count_from, has_failed, is_board_after, is_in_order, is_made_by, is_safe, stays_safe,
+  count_from, has_failed, is_board_after, is_doomed, is_in_order, is_made_by, is_safe, stays_safe,
   verdict_is_final,
 }
 import ./messages { Decision, Patch, Verdict, is_part_of }
@@ -39,8 +39,7 @@ pub fn Server.decide(edit self, call: Call) {
 
   // It's withdrawn if, and only if, it depends on something that was rejected or withdrawn.
   claim if @log.size > old @log.size {
-    (@log[old @log.size].verdict is :withdrawn)
-      == any id: Id { has_failed(old @log, id) and depends_on(call.command, id) }
+    (@log[old @log.size].verdict is :withdrawn) == is_doomed(call.command, old @log)
   }
 
   // Any other verdict is the board's ruling, with its change or its reason.

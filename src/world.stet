@@ -2,7 +2,7 @@
 import random
 import ./actions { Action }
 import ./board { Board }
-import ./client { Client, is_among }
+import ./client { Client, can_hear, is_among }
 import ./commands { Call }
 import ./events { Entry, Event }
 import ./messages { Decision, Patch, Request, is_part_of }
@@ -56,8 +56,10 @@ pub spec fn log_of(node: Node<Server, server.Disk>) -> [Decision] {
   }
 }
 
-// Whether what a client has heard is the start of the server's log.
-spec fn is_in_step(saved: client.Disk, log: [Decision]) -> Bool { saved.heard.is_prefix_of(log) }
+// Whether what a client has heard is the start of the server's log, and it can hear the rest.
+spec fn is_in_step(saved: client.Disk, log: [Decision]) -> Bool {
+  saved.heard.is_prefix_of(log) and can_hear(saved, log)
+}
 
 // Whether a request has only its sender's own commands, or a patch only what the server has logged.
 spec fn is_genuine(message: Message, devices: Map<Text, Device>, log: [Decision]) -> Bool {
@@ -279,7 +281,11 @@ fn World.serve(edit self, sender: Str, request: Request) {
   proved require is_genuine(:request(sender, request), @devices, log_of(@server))
 
   version_before = @log().size
-  for call in request.calls { @decide(call) }
+  for call in request.calls {
+    invariant is_genuine(:request(sender, request), @devices, log_of(@server))
+
+    @decide(call)
+  }
 
   :up(running) = @server else return
   recipients: List<Text> = if running.log.size > version_before {
@@ -296,6 +302,9 @@ fn World.serve(edit self, sender: Str, request: Request) {
 
 // Each decision is saved by itself, so a crash can come partway through a request.
 fn World.decide(edit self, call: Call) {
+  proved require @devices.get(call.id.author) is some(device)
+    and is_among(call, saved_by(device).given)
+
   if not (@server is :up(idle) and idle.is_due(call.id)) { return }
 
   fate = @roll_fate()
