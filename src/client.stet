@@ -150,10 +150,11 @@ pub fn Client.submit(edit self, command: Command, label: Str) -> Call {
 // Asks about every command that has no verdict. It's safe to send this any number of times.
 pub fn Client.request(self) -> Request {
   claim result.version == @saved.version
-  claim every call in result.calls { is_among(call, @saved.given) }
+  claim result.calls == @saved.given[count_from(@saved.heard, @saved.name)..]
 
-  var calls = @saved.pending + @saved.withdrawn
-  calls.sort_by_int(call => call.id.number)
+  var calls = @saved.pending
+  merge(edit calls, @saved.withdrawn)
+  proof lists_the_undecided(@saved, calls)
   Request { version: @saved.version, calls }
 }
 

@@ -142,3 +142,20 @@ test "an id isn't used again after a rejection or a crash" {
   if each(false, true) { team.bob = team.bob.crash().restart() }
   expect team.bob.submit(:create_project("Hiring"), "").id == bob(2)
 }
+
+test "a request has the withdrawn commands too, in the order that they were given" {
+  var team = Team()
+  _ = team.ann.submit(:create_project("Office"), "")
+  _ = team.ann.sync(edit team.server)
+  calls = [
+    team.bob.submit(:create_project("Office"), ""),
+    team.bob.submit(:add_task(bob(1), "Desks"), ""),
+    team.bob.submit(:assign(ann(2), "bob"), ""),
+    team.bob.submit(:assign(bob(2), "bob"), ""),
+  ]
+
+  team.server.decide(calls[0])
+  team.bob.receive(team.server.patch_since(2))
+  expect team.bob.saved.pending == [calls[2]]
+  expect team.bob.request() == Request { version: 4, calls: copy calls[1..] }
+}

@@ -51,3 +51,18 @@ proof fn dependents_are_cut_off(saved: Disk, decision: Decision, dependents: [Ca
 
   prove has_failed(saved.heard + [decision], decision.id)
 }
+
+// There's only one way to put the pending and the withdrawn commands in order.
+proof fn lists_the_undecided(saved: Disk, calls: [Call]) {
+  require is_oldest_first(calls)
+  require every call: Call {
+    calls.has(call) == (saved.pending.has(call) or saved.withdrawn.has(call))
+  }
+
+  spec undecided = saved.given[count_from(saved.heard, saved.name)..]
+  claim calls == undecided
+
+  prove every call in calls { undecided.has(call) }
+  prove every call in undecided { calls.has(call) }
+  same_members_sorted(calls, undecided, (a, b) => a.id.number < b.id.number)
+}
