@@ -26,6 +26,7 @@ pub type Disk {
   // These are only for the claims, and take no space.
   pub readonly heard: ProofOnly<List<Decision>> = proof_only([]),  // The decisions that arrived.
   pub readonly given: ProofOnly<List<Call>> = proof_only([]),      // Every command that was queued.
+  pub readonly shown: ProofOnly<List<Notice>> = proof_only([]),    // The notices that were taken.
 }
   claim @version == @heard.size
   claim is_board_after(@confirmed, @heard) and is_made_by(@confirmed, @heard)
@@ -51,6 +52,50 @@ pub type Disk {
   }
 
   claim every call in @withdrawn { is_cut_off(call, @withdrawn, @heard) }
+
+  // Each command that the user gave is either pending or in just one notice, which is true.
+  claim every call: Call {
+    @pending.count_of(call) + times_reported(call, @shown) + times_reported(call, @notices)
+      == if is_among(call, @given) { 1 } else { 0 }
+  }
+
+  claim every notice in @shown { is_true(notice, @heard, @withdrawn) }
+  claim every notice in @notices { is_true(notice, @heard, @withdrawn) }
+
+spec fn times_reported(call: Call, notices: [Notice]) -> Int {
+  notices.sum(notice => mentions(notice, call))
+}
+
+spec fn mentions(notice: Notice, call: Call) -> Int {
+  match notice {
+    :confirmed(subject) => if subject == call { 1 } else { 0 }
+    :rejected(subject, _, dependents) => dependents.count_of(call)
+      + if subject == call { 1 } else { 0 }
+  }
+}
+
+// Whether the notice has the server's verdict and reason. Each command that it calls withdrawn has
+// to be built on the rejected one, and to be withdrawn by the server, now or later.
+spec fn is_true(notice: Notice, heard: [Decision], withdrawn: [Call]) -> Bool {
+  match notice {
+    :confirmed(call) => was_accepted(heard, call.id)
+    :rejected(call, reason, dependents) => heard.has(Decision {
+      id: call.id,
+      verdict: :rejected(reason),
+    })
+      and every each in dependents {
+        is_built_on(each, call.id, dependents)
+          and (withdrawn.has(each) or heard.has(Decision { id: each.id, verdict: :withdrawn }))
+      }
+  }
+}
+
+// Whether the command depends on the rejected one, or on one of its dependents that came earlier.
+spec fn is_built_on(call: Call, rejected: Id, dependents: [Call]) -> Bool {
+  any id: Id {
+    depends_on(call.command, id) and (id == rejected or is_ahead(id, call, dependents))
+  }
+}
 
 // Whether the command depends on one that failed, or on one that's withdrawn ahead of it.
 spec fn is_cut_off(call: Call, withdrawn: [Call], heard: [Decision]) -> Bool {
@@ -130,6 +175,7 @@ pub fn Client.submit(edit self, command: Command, label: Str) -> Call {
       and every earlier in old @saved.given { earlier.id != result.id }
   }
 
+  claim @saved.shown == old @saved.shown and @saved.notices == old @saved.notices
   claim if fails { identical(self, old self) }
   claim match (old @view).ruling(
     Id { author: @saved.name, number: old @saved.issued + 1 },
@@ -177,7 +223,10 @@ pub fn Client.receive(edit self, patch: Patch) {
     }
   }
 
+  // With the claims on Disk, this says what leaves the queue and what's reported.
+  claim @saved.heard == old @saved.heard + news(patch, old @saved.version)
   claim @saved.name == old @saved.name and @saved.given == old @saved.given
+  claim @saved.shown == old @saved.shown and (old @saved.notices).is_prefix_of(@saved.notices)
   claim @saved.version
     == if patch.from <= old @saved.version {
       max(old @saved.version, patch.from + patch.decisions.size)
@@ -190,6 +239,7 @@ pub fn Client.receive(edit self, patch: Patch) {
 
   for at in seen..patch.decisions.size {
     invariant @saved.heard == old @saved.heard + patch.decisions[seen..at]
+    invariant (old @saved.notices).is_prefix_of(@saved.notices)
 
     @saved.learn(patch.decisions[at])
   }
@@ -240,10 +290,15 @@ fn Disk.learn(edit self, decision: Decision) {
       dependents = remove_dependents(edit @pending, decision.id)
       proof dependents_are_cut_off(old self, decision, dependents)
       merge(edit @withdrawn, dependents)
+      proof still_cut_off(dependents, @heard, @withdrawn, @heard)
+      proof still_cut_off(old @withdrawn, old @heard, @withdrawn, @heard)
       @notices.push(:rejected(call, reason, dependents))
     }
     // The rejection that caused this came earlier in the log, so the user has been told.
-    :withdrawn => _ = remove_oldest(edit @withdrawn, decision.id)
+    :withdrawn => {
+      _ = remove_oldest(edit @withdrawn, decision.id)
+      proof still_cut_off(old @withdrawn, old @heard, @withdrawn, @heard)
+    }
   }
 }
 
@@ -288,6 +343,9 @@ spec fn is_stranded(call: Call, rejected: Id, withdrawn: [Call]) -> Bool {
 // Removes and returns the commands that depend on a rejected one, directly or through each other.
 fn remove_dependents(edit pending: List<Call>, rejected: Id) -> List<Call> {
   claim is_split(old pending, rejected, pending, result)
+  claim every call: Call {
+    pending.count_of(call) + result.count_of(call) == (old pending).count_of(call)
+  }
 
   // Each pass follows one more link, as from a project to its task to the task's assignment.
   var found = List<Call>()
@@ -313,9 +371,19 @@ pub fn Client.is_level_with(self, version: Size) -> Bool {
 }
 
 // Returns the notices that the user hasn't been shown, and forgets them.
-pub fn Client.take_notices(edit self) -> List<Notice> { replace(edit @saved.notices, []) }
+pub fn Client.take_notices(edit self) -> List<Notice> {
+  claim result == old @saved.notices and @saved.notices.is_empty()
+  claim @saved.shown == old @saved.shown + result
 
-pub fn Client.crash(self) -> Disk { @saved }
+  @saved.shown = proof_only(@saved.shown + @saved.notices)
+  replace(edit @saved.notices, [])
+}
+
+pub fn Client.crash(self) -> Disk {
+  claim identical(result, @saved)
+
+  @saved
+}
 
 pub fn Disk.restart(self) -> Client {
   claim identical(result.saved, self)

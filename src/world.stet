@@ -123,6 +123,7 @@ pub fn World.act(edit self, name: Str, action: Action) {
   }
 
   request = Request { version: running.saved.version, calls: [call] }
+  prove is_genuine(:request(name, request), @devices, log_of(@server))
   @record(name, :queued(call))
 
   // A command that wasn't saved was never shown either, so only the later crash is of interest.

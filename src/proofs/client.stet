@@ -37,6 +37,7 @@ proof fn dependents_are_cut_off(saved: Disk, decision: Decision, dependents: [Ca
   claim is_oldest_first(dependents)
   claim every call in dependents { saved.pending.has(call) and not saved.withdrawn.has(call) }
   claim every call in dependents { is_cut_off(call, dependents, saved.heard + [decision]) }
+  claim every call in dependents { is_built_on(call, decision.id, dependents) }
 
   prove every call in dependents { saved.pending.has(call) }
   prove every other in dependents { not was_accepted(saved.heard, other.id) } by {
@@ -65,4 +66,13 @@ proof fn lists_the_undecided(saved: Disk, calls: [Call]) {
   prove every call in calls { undecided.has(call) }
   prove every call in undecided { calls.has(call) }
   same_members_sorted(calls, undecided, (a, b) => a.id.number < b.id.number)
+}
+
+// Commands stay cut off as long as each of them is still withdrawn, or has failed.
+proof fn still_cut_off(calls: [Call], heard: [Decision], withdrawn: [Call], later: [Decision]) {
+  require every call in calls { is_cut_off(call, calls, heard) }
+  require every call in calls { withdrawn.has(call) or has_failed(later, call.id) }
+  require heard.is_prefix_of(later)
+
+  claim every call in calls { is_cut_off(call, withdrawn, later) }
 }
