@@ -2,7 +2,7 @@
 import random
 import ./actions { Action }
 import ./board { Board }
-import ./client { Client, can_hear, is_among }
+import ./client { Client, Notice, can_hear, is_among }
 import ./commands { Call }
 import ./events { Entry, Event }
 import ./messages { Decision, Patch, Request, is_part_of }
@@ -32,6 +32,7 @@ pub type World {
   faults: Faults,
   next_heartbeat: Int,
   entries: List<Entry> = [],
+  taken: ProofOnly<List<Entry>> = proof_only([]),  // What `take_entries` has returned.
 }
   // Whatever is lost, repeated or delayed, and whoever crashes, no client strays from the server.
   claim every name, device in @devices {
@@ -41,6 +42,19 @@ pub type World {
   claim every message: Message {
     if @network.carries(message) { is_genuine(message, @devices, log_of(@server)) }
   }
+
+  // A user is told each notice that's taken from their client, once and in order, and no other.
+  claim every name, device in @devices {
+    told_to(name, @taken) + told_to(name, @entries) == saved_by(device).shown
+  }
+
+spec fn told_to(name: Text, entries: [Entry]) -> [Notice] {
+  entries.flat_map(entry => if entry.node == name and entry.event is :told(notice) {
+    [notice]
+  } else {
+    []
+  })
+}
 
 pub spec fn saved_by(device: Device) -> client.Disk {
   match device.client {
@@ -90,9 +104,16 @@ pub fn World.new(names: [Text], faults: Faults, seed: Int) -> World {
 }
 
 // Returns what has happened since the last call.
-pub fn World.take_entries(edit self) -> List<Entry> { replace(edit @entries, []) }
+pub fn World.take_entries(edit self) -> List<Entry> {
+  claim result == old @entries and @taken == old @taken + result
 
-pub fn World.record(edit self, node: Str, take event: Event) {
+  @taken = proof_only(@taken + @entries)
+  replace(edit @entries, [])
+}
+
+fn World.record(edit self, node: Str, take event: Event) {
+  proved require event is not :told(_)  // Only `draw` may tell a user of a verdict.
+
   @entries.push(Entry { time: @now, node, event })
 }
 
@@ -129,6 +150,7 @@ pub fn World.act(edit self, name: Str, action: Action) {
   // A command that wasn't saved was never shown either, so only the later crash is of interest.
   if @roll_crash() { return @crash(name) }
 
+  prove is_genuine(:request(name, request), @devices, log_of(@server))
   @draw(name)
   @send_request(name, request)
 }
@@ -330,12 +352,33 @@ fn World.deliver(edit self, name: Str, patch: Patch) {
 
 // Shows a user the verdicts that they haven't seen, and how their view has changed.
 fn World.draw(edit self, name: Str) {
+  claim @devices.get(name) is some(drawn) and saved_by(drawn).notices.is_empty()
+  claim @devices.get(name) is some(drawn)
+    and (old @devices).get(name) is some(was)
+    and saved_by(drawn).given == saved_by(was).given
+
   edit device = @devices[name]
   :up(running) = edit device.client else panic("only a running client draws")
   notices = running.take_notices()
   changes = screen.changes(device.shown, running.view)
   if not changes.is_empty() { device.shown = running.view }
 
-  for notice in take notices { @record(name, :told(notice)) }
+  tell(edit @entries, @now, name, notices)
   if not changes.is_empty() { @record(name, :redrawn(changes)) }
+}
+
+fn tell(edit entries: List<Entry>, time: Int, name: Str, take notices: List<Notice>) {
+  claim every node: Text {
+    told_to(node, entries)
+      == told_to(node, old entries) + if node == name { old notices } else { [] }
+  }
+
+  for at, notice in take notices {
+    invariant every node: Text {
+      told_to(node, entries)
+        == told_to(node, old entries) + if node == name { (old notices)[..at] } else { [] }
+    }
+
+    entries.push(Entry { time, node: name, event: :told(notice) })
+  }
 }
