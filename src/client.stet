@@ -367,6 +367,10 @@ fn remove_dependents(edit pending: List<Call>, rejected: Id) -> List<Call> {
 
 // Whether the client has this version of the server's log, and is waiting for no verdict.
 pub fn Client.is_level_with(self, version: Size) -> Bool {
+  claim result
+    == (@saved.version == version and count_from(@saved.heard, @saved.name) == @saved.given.size)
+  claim if result { identical(@view, @saved.confirmed) }
+
   @saved.version == version and @saved.pending.is_empty() and @saved.withdrawn.is_empty()
 }
 

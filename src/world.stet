@@ -5,6 +5,7 @@ import ./board { Board }
 import ./client { Client, Notice, can_hear, is_among }
 import ./commands { Call }
 import ./events { Entry, Event }
+import ./history { count_from, is_board_after }
 import ./messages { Decision, Patch, Request, is_part_of }
 import ./network { Faults, Message, Network }
 import ./screen
@@ -162,6 +163,16 @@ pub fn World.stop(edit self, name: Str) {
 }
 
 pub fn World.restart(edit self, name: Str) {
+  claim log_of(@server) == log_of(old @server)
+  claim if name == server_name { identical(@devices, old @devices) }
+  claim every node: Text {
+    @stopped.has(node) == ((old @stopped).has(node) and node != name)
+  }
+
+  claim every node: Text {
+    @devices.get(node)?.is_online == (old @devices).get(node)?.is_online
+  }
+
   @stopped.swap_remove(name)
   if name == server_name {
     if @server is :up(_) { return }
@@ -177,6 +188,11 @@ pub fn World.restart(edit self, name: Str) {
 
 // An offline client neither sends nor receives, but what it has already sent still arrives.
 pub fn World.set_online(edit self, name: Str, is_online: Bool) {
+  claim every node: Text {
+    @devices.get(node)?.is_online
+      == if node == name { some(is_online) } else { (old @devices).get(node)?.is_online }
+  }
+
   if @devices[name].is_online == is_online { return }
 
   @devices[name].is_online = is_online
@@ -188,6 +204,8 @@ pub fn World.set_online(edit self, name: Str, is_online: Bool) {
 // and returns false.
 pub fn World.step(edit self, deadline: Int) -> Bool {
   require deadline >= @now
+
+  claim if (old self).is_connected() { @is_connected() }
 
   if @network.next_by(min(deadline, @next_heartbeat)) is some(packet) {
     @now = packet.arrival
@@ -214,14 +232,45 @@ pub fn World.wait(edit self, duration: Int) {
 // Runs until every client that can reach the server has caught up with it. It waits for a node that
 // crashed by chance, and not for one that was stopped.
 pub fn World.settle(edit self) {
+  claim @stopped.has(server_name) or every name, device in @devices {
+    if device.is_online and not @stopped.has(name) { has_caught_up(device, log_of(@server)) }
+  }
+
+  claim if (old self).is_connected() { @is_connected() }
+
   if @stopped.has(server_name) { return }
 
   // Waiting for one client at a time saves looking at all of them after every message.
   while @devices.any((name, _) => @is_catching_up(name)) {
+    invariant if (old self).is_connected() { @is_connected() }
+
     for name in @devices.keys() {
-      while @is_catching_up(name) { _ = @step(@next_heartbeat) }
+      invariant if (old self).is_connected() { @is_connected() }
+
+      while @is_catching_up(name) {
+        invariant if (old self).is_connected() { @is_connected() }
+
+        _ = @step(@next_heartbeat)
+      }
     }
   }
+}
+
+// Whether the client is running, the log decides all its commands, and its view is what the log
+// adds up to.
+spec fn has_caught_up(device: Device, log: [Decision]) -> Bool {
+  opaque
+
+  device.client is :up(running)
+    and running.saved.heard == log
+    and count_from(log, running.saved.name) == running.saved.given.size
+    and is_board_after(running.view, log)
+}
+
+// Whether no node is stopped or offline, though some may have crashed by chance.
+spec fn World.is_connected(self) -> Bool {
+  not @stopped.has(server_name)
+    and every name, device in @devices { device.is_online and not @stopped.has(name) }
 }
 
 fn World.is_catching_up(self, name: Str) -> Bool {
@@ -235,14 +284,28 @@ fn World.is_catching_up(self, name: Str) -> Bool {
 // Ends a run, by bringing every node back and letting them all catch up. Returns the board that
 // they agree on.
 pub fn World.finish(edit self) -> ignorable Board {
+  claim is_board_after(result, log_of(@server))
+  claim every _, device in @devices { has_caught_up(device, log_of(@server)) }
+
   @restart(server_name)
-  for name in @devices.keys() {
+  names = @devices.keys()
+  for at, name in names {
+    invariant not @stopped.has(server_name)
+    invariant every other: Text { @devices.has(other) == names.has(other) }
+    invariant every other in names[..at] {
+      @devices.get(other)?.is_online == true and not @stopped.has(other)
+    }
+
     @restart(name)
     @set_online(name, true)
   }
 
+  prove every name, _ in @devices { names.has(name) }
+  prove @is_connected()
   @settle()
+  prove every _, device in @devices { has_caught_up(device, log_of(@server)) }
   @restart(server_name)
+  prove every _, device in @devices { has_caught_up(device, log_of(@server)) }
   :up(running) = @server else panic("the server has just restarted")
   if @devices.any((_, device) => device.shown != running.board) {
     panic("a screen differs from the server's board")
@@ -253,8 +316,12 @@ pub fn World.finish(edit self) -> ignorable Board {
 
 // A node that crashed by chance comes back at one of the next few heartbeats.
 fn World.heartbeat(edit self) {
+  claim if (old self).is_connected() { @is_connected() }
+
   @next_heartbeat += heartbeat_interval(@faults)
   for name in [server_name] + @devices.keys() {
+    invariant if (old self).is_connected() { @is_connected() }
+
     if not @stopped.has(name) and @rng.chance(0.5) { @restart(name) }
     if name != server_name { @poll(name) }
   }
