@@ -62,3 +62,10 @@ test "long runs agree with the model" {
   expect run.log().any(decision => decision.verdict is :rejected(_))
   expect run.log().any(decision => decision.verdict is :withdrawn)
 }
+
+test "a step that falls to a crashed client gives no command" {
+  var users = Crowd(1, 1), run = World(users.names, Faults {}, 1)
+  run.stop("ann")
+  for _ in 0..50 { users.step(edit run) }
+  expect not run.take_entries().any(entry => entry.event is :queued(_) | :refused(_, _))
+}

@@ -95,3 +95,114 @@ test "a run ends even if nearly everything fails" (seed: Int) {
   expect screen.rows(world.devices[each("ann", "bob")].shown) == ["Launch"]
   expect world.take_entries().count(entry => entry.event is :told(_)) == 2
 }
+
+test "each client polls every 100 ms plus twice the jitter" {
+  var world = pair(Faults { jitter: 30 })
+  for beats in 0..3 {
+    world.wait(159)
+    expect world.network.sent == 2 * beats
+    world.wait(1)
+    expect world.network.sent == 2 * (beats + 1)
+  }
+}
+
+test "a step that changes nothing prints nothing" {
+  var world = pair()
+  node = each("ann", "server")
+  world.restart(node)
+  world.set_online("bob", true)
+  expect world.transcript().is_empty()
+
+  for _ in 0..2 {
+    world.stop(node)
+    world.set_online("bob", false)
+  }
+
+  expect world.transcript() == ["0 {node} crashes", "0 bob goes offline"]
+  expect world.crash_count == 1
+}
+
+test "what a client sent before it dropped out is decided, and settling doesn't wait for it" {
+  var world = pair()
+  world.say("ann", "create Launch")
+  if each(false, true) { world.stop("ann") } else { world.set_online("ann", false) }
+  world.wait(1000)
+  world.settle()
+  expect world.now == 1000
+  expect world.transcript()[3..] == ["10 server accepts ann#1", "20 bob   + Launch"]
+}
+
+// Plays a scene with many seeds, and returns each transcript that came of it. The model tests would
+// pass if no node ever crashed, so these check that each kind of crash does happen.
+fn outcomes(scene: fn(edit World)) -> Set<List<Text>> {
+  var seen = Set<List<Text>>()
+  for seed in 0..50 {
+    var world = World(["ann"], Faults {}, seed)
+    scene(edit world)
+    seen.add(world.transcript())
+  }
+
+  seen
+}
+
+// Gives each node an even chance of crashing during `risky`, and forgets the events before that.
+fn World.at_risk(edit self, risky: fn(edit World)) {
+  _ = @take_entries()
+  @faults.crashes = 50
+  risky(edit self)
+  @faults.crashes = 0
+}
+
+test "a client may crash after it saves a command, and then neither shows nor sends it" {
+  seen = outcomes((edit world) => {
+    world.at_risk((edit risky) => risky.say("ann", "create A"))
+    world.wait(10)
+  })
+
+  expect seen == Set.of<List<Text>>([
+    ["0 ann queued ann#1 `create A`", "0 ann   + A", "10 server accepts ann#1"],
+    ["0 ann queued ann#1 `create A`", "0 ann crashes"],
+  ])
+}
+
+test "the server may crash before or after it saves a verdict, and then sends nothing" {
+  seen = outcomes((edit world) => {
+    world.say("ann", "create A")
+    world.at_risk((edit risky) => risky.wait(10))
+    world.wait(10)
+  })
+
+  expect seen == Set.of<List<Text>>([
+    ["10 server accepts ann#1", "20 ann confirmed ann#1 `create A`"],
+    ["10 server accepts ann#1", "10 server crashes"],
+    ["10 server crashes"],
+  ])
+}
+
+test "a client may crash before or after it saves a verdict, and shows a saved one on restarting" {
+  seen = outcomes((edit world) => {
+    world.say("ann", "create A")
+    world.wait(10)
+    world.at_risk((edit risky) => risky.wait(10))
+    world.restart("ann")
+  })
+
+  expect seen == Set.of<List<Text>>([
+    ["20 ann confirmed ann#1 `create A`"],
+    ["20 ann crashes", "20 ann restarts", "20 ann confirmed ann#1 `create A`"],
+    ["20 ann crashes", "20 ann restarts"],
+  ])
+}
+
+test "a node that crashed by chance has an even chance of restarting at a heartbeat" {
+  node = each("ann", "server")
+  var restarts = 0
+  for seed in 0..200 {
+    var world = pair(Faults {}, seed)
+    world.crash(node)
+    world.wait(100)
+    if world.transcript().has("100 {node} restarts") { restarts += 1 }
+  }
+
+  expect 75 < restarts < 125
+}
