@@ -84,3 +84,9 @@ test "a command that names something missing is refused" {
   ]
   for command in on_task { expect refusal(sample(), command) == :no_task }
 }
+
+test "names and titles are compared exactly" {
+  var board = sample()
+  expect board.attempt(:create_project("launch"), 1) is none
+  expect board.attempt(:add_task(launch, "docs"), 2) is none
+}

@@ -79,3 +79,19 @@ test "a reader that goes away ends the tool with 141" with scenarios {
     expect process.wait_for_exit(1m) == 141
   })
 }
+
+test "each option changes a run, and has the default that README.md gives" with scenarios {
+  (mode, defaults) = each(
+    ("play -", "--loss 0 --duplicates 0 --jitter 0 --crashes 0"),
+    ("random", "--loss 20 --duplicates 10 --jitter 80 --crashes 2 --clients 3 --steps 30"),
+  )
+
+  with_tool(() => {
+    plain = run_command(mode, input: race)
+    expect run_command("{mode} {defaults} --seed 1", input: race) == plain
+    for option in ["--loss", "--duplicates", "--jitter", "--crashes"] {
+      changed = run_command("{mode} {option} 60", input: race)
+      expect changed.exit_code == 0 and changed.stdout != plain.stdout
+    }
+  })
+}
