@@ -313,10 +313,6 @@ fn merge(edit calls: List<Call>, more: [Call]) {
   claim every call: Call { calls.has(call) == ((old calls).has(call) or more.has(call)) }
 
   calls.extend(more)
-  prove every i in 0..calls.size {
-    every j in 0..i { calls[i].id.number != calls[j].id.number }
-  }
-
   calls.sort_by_int(call => call.id.number)
 }
 

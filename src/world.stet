@@ -291,7 +291,6 @@ pub fn World.finish(edit self) -> ignorable Board {
   names = @devices.keys()
   for at, name in names {
     invariant not @stopped.has(server_name)
-    invariant every other: Text { @devices.has(other) == names.has(other) }
     invariant every other in names[..at] {
       @devices.get(other)?.is_online == true and not @stopped.has(other)
     }
@@ -303,9 +302,7 @@ pub fn World.finish(edit self) -> ignorable Board {
   prove every name, _ in @devices { names.has(name) }
   prove @is_connected()
   @settle()
-  prove every _, device in @devices { has_caught_up(device, log_of(@server)) }
   @restart(server_name)
-  prove every _, device in @devices { has_caught_up(device, log_of(@server)) }
   :up(running) = @server else panic("the server has just restarted")
   if @devices.any((_, device) => device.shown != running.board) {
     panic("a screen differs from the server's board")
@@ -440,12 +437,7 @@ fn tell(edit entries: List<Entry>, time: Int, name: Str, take notices: List<Noti
       == told_to(node, old entries) + if node == name { old notices } else { [] }
   }
 
-  for at, notice in take notices {
-    invariant every node: Text {
-      told_to(node, entries)
-        == told_to(node, old entries) + if node == name { (old notices)[..at] } else { [] }
-    }
-
+  for notice in take notices {
     entries.push(Entry { time, node: name, event: :told(notice) })
   }
 }

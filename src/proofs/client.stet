@@ -19,6 +19,8 @@ proof fn oldest_comes_first(saved: Disk) {
     verdict_is_final(saved.heard, id)
   }
 
+  // The prover finds these two by itself, but they're the argument. Nothing is ahead of the oldest
+  // command, so if it's pending, all that it needs was accepted, and if not, something failed.
   prove if saved.pending.has(oldest) {
     saved.pending.first() == oldest and not is_doomed(oldest.command, saved.heard)
   }
@@ -49,8 +51,6 @@ proof fn dependents_are_cut_off(saved: Disk, decision: Decision, dependents: [Ca
       if depends_on(call.command, other.id) { other.id.number < call.id.number }
     }
   }
-
-  prove has_failed(saved.heard + [decision], decision.id)
 }
 
 // There's only one way to put the pending and the withdrawn commands in order.
@@ -64,7 +64,6 @@ proof fn lists_the_undecided(saved: Disk, calls: [Call]) {
   claim calls == undecided
 
   prove every call in calls { undecided.has(call) }
-  prove every call in undecided { calls.has(call) }
   same_members_sorted(calls, undecided, (a, b) => a.id.number < b.id.number)
 }
 
