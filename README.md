@@ -54,31 +54,59 @@ that starts with `#` is a comment. A name is one word with no slash. See example
 ## The code
 The nodes' rules do no input or output. They're in src/: `board` has the commands' rules, `messages`
 the protocol, and `server` and `client` the two kinds of node. `world` runs them over `network`.
+`history` has the terms in which the claims describe a log, and proofs/ has the client's lemmas.
 
 A restart replays the server's whole log, and each patch redraws a whole list, so the time for a run
 grows faster than its length. 100,000 random steps take about 8 seconds and 250,000 about 50. Adding
 5,000 tasks takes about 5.
 
 ## What's proved
-These hold for every call that returns.
-- A client's view always equals its last server state with its pending commands replayed in order,
-  including after a restart.
-- That state is the one that the server had at the client's version, whichever of the server's
-  patches arrive, in whatever order.
-- The server decides a command when it's the next from its client, and otherwise ignores it. Its log
-  has each client's commands in order, with no gap and no repeat, and a restart keeps the log.
-- When a client learns of a rejection, it takes out of its queue just the commands that depend on
-  it, directly or through each other, and saves one notice with those and the reason. The server
-  withdraws a command just when it depends on one that was rejected or withdrawn.
-- A task can be assigned just when it's unclaimed. No command leaves a task without its project, and,
-  given a fresh id, nobody else's command takes or deletes a task that's assigned to you.
+These hold for every call that returns, in any run, whatever is lost, repeated or delayed, and
+whoever crashes. No proof says that a run ends, or that it never stops with an error.
+
+**The list**
+- No task is without its project. No two projects share a name, and no two tasks in a project share
+  a title. So a name that's looked up on a screen finds the one thing of that name, if there is one.
+- A command is refused only for a reason that's true, and is allowed if there's no such reason. It
+  then makes the change that it asks for. A task can be assigned just when it's unclaimed.
+- On the server, nobody else's command takes or deletes a task that's assigned to you.
+
+**The server**
+- It decides a command when it's the next from its client, and otherwise ignores it. Its log has
+  each client's commands in order, with no gap and no repeat, and none that its user didn't give. A
+  restart keeps the log.
+- It withdraws a command just when that depends on one that was rejected or withdrawn. Any other
+  verdict is the list's ruling, with its change or its reason.
+
+**A client**
+- Its view always equals its last server state with its pending commands replayed in the order that
+  they were given, including after a restart. That state is the one that the server had at the
+  client's version.
+- It queues a command just when its view allows it, and never uses an id twice.
+- The request that it makes for a heartbeat has all its commands that it has no verdict for, oldest
+  first, including the withdrawn ones, and no others.
+- Each verdict that it gets is for the oldest of those, and it withdraws the same commands as the
+  server does.
+- When it learns of a rejection, it takes out of its queue just the commands that depend on it,
+  directly or through each other, and saves one notice with those and the server's reason.
+- Each command that it queued is either pending or in exactly one notice, and each notice is true.
+  A notice stays saved until it's told to its user, and none is told twice.
+
+**Catching up**
+- If `settle` returns, and the script hasn't left the server crashed, then each client that the
+  script hasn't left offline or crashed has a verdict for all its commands, and its view is the
+  server's list. At the end of a run, that's so for every client.
 
 ## What's only tested
-Whole runs with random faults are compared with a separate, plain model (src/model.tests). It checks
-that every command reaches the server in the end, that each verdict, reason and change is the right
-one, that each user is shown each outcome once, and that the printed changes add up to the right
-screen. The rest of the commands' rules, the simulation and reading scripts are only tested too.
+Whole runs with random faults are compared with a separate, plain model (src/model.tests). That and
+the other tests check what the proofs leave out:
+- That requests are sent and answered, so that every command is decided in the end, every notice is
+  told, and a run ends.
+- That a user's words become the right command. Only looking up each name is proved.
+- Which reason is given, when several are true.
+- What's printed: the wording, and that the changes add up to the right screen.
+- The options, reading scripts, and the simulation's clock, faults and crashes. Of the network, it's
+  proved only that it never makes up or alters a message.
 
-Two things are checked as it runs: that each verdict is for the command that its client expects, and
-that every screen ends up equal to the server's list. The disks are simulated, and a save is all or
-nothing.
+One rule is checked as it runs: at the end, what was drawn on each screen equals the server's list.
+A failure stops the program. The disks are simulated, and a save is all or nothing.
