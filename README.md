@@ -67,8 +67,8 @@ whoever crashes. No proof says that a run ends, or that it never stops with an e
 **The list**
 - No task is without its project. No two projects share a name, and no two tasks in a project share
   a title. So a name that's looked up on a screen finds the one thing of that name, if there is one.
-- A command is refused only for a reason that's true, and is allowed if there's no such reason. It
-  then makes the change that it asks for. A task can be assigned just when it's unclaimed.
+- The list refuses a command only for a reason that's true, and allows it if there's no such reason.
+  It then makes the change that was asked for. A task can be assigned just when it's unclaimed.
 - On the server, nobody else's command takes or deletes a task that's assigned to you.
 
 **The server**
@@ -103,7 +103,7 @@ the other tests check what the proofs leave out:
 - That requests are sent and answered, so that every command is decided in the end, every notice is
   told, and a run ends.
 - That a user's words become the right command. Only looking up each name is proved.
-- Which reason is given, when several are true.
+- Which reason is given when several are true, or when a name isn't on the screen.
 - What's printed: the wording, and that the changes add up to the right screen.
 - The options, reading scripts, and the simulation's clock, faults and crashes. Of the network, it's
   proved only that it never makes up or alters a message.
