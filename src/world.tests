@@ -38,6 +38,23 @@ test "two people create the same project at the same moment" {
   ]
 }
 
+test "a command on a task that was moved into a rejected project is withdrawn with it" {
+  line = each("delete Launch/Docs", "assign Launch/Docs to bob", "move Launch/Docs to Hiring")
+  var world = pair()
+  for setup in ["create Office", "create Hiring", "add Office/Docs"] { world.say("ann", setup) }
+  world.settle()
+  world.say("ann", "create Launch")
+  world.say("bob", "create Launch")
+  world.say("bob", "move Office/Docs to Launch")
+  world.say("bob", line)
+  expect screen.rows(world.finish()) == ["Hiring", "Launch", "Office", "Office/Docs (unclaimed)"]
+  expect world.transcript().last_items(3) == [
+    "40 bob REJECTED bob#1 `create Launch`: there's already a project called Launch",
+    "40 bob   withdrawn with it: bob#2 `move Office/Docs to Launch`",
+    "40 bob   withdrawn with it: bob#3 `{line}`",
+  ]
+}
+
 test "an offline client works alone, and catches up when it's back" {
   var world = pair()
   world.set_online("bob", false)
