@@ -1,6 +1,6 @@
 // Commands as a user puts them, with names where a Command has ids.
 import ./board { Board, Reason }
-import ./commands { Command, Id }
+import ./commands { Command, Id, depends_on }
 
 // A slash separates a project from a task, and a space separates words.
 pub type Name = Text where is_name(it)
@@ -61,6 +61,11 @@ fn parse_path(word: Str) -> TaskPath? {
 // Looks the names up on the user's screen. This happens just once, so a replayed command still
 // means what its user was looking at, even if someone else has since taken the name.
 pub fn Action.resolve(self, view: Board) -> Command {
+  // A command depends on each project and task that its user named, and on nothing else.
+  claim if succeeds {
+    every id: Id { depends_on(result, id) == is_named(id, self, view) }
+  }
+
   match self {
     :create(project) => :create_project(project)
     :delete_project(project) => :delete_project(find_project(view, project))
@@ -70,6 +75,19 @@ pub fn Action.resolve(self, view: Board) -> Command {
     :finish(path) => :finish(find_task(view, path))
     :move(path, project) => :move(find_task(view, path), find_project(view, project))
     :delete_task(path) => :delete_task(find_task(view, path))
+  }
+}
+
+// Whether the user's words name this row of their screen. A task's path names its project too.
+spec fn is_named(id: Id, action: Action, view: Board) -> Bool {
+  project = view.projects.get(id)
+  match action {
+    :create(_) => false
+    :delete_project(name) => project == name
+    :add(path) => project == path.project
+    :assign(path, _) | :release(path) | :finish(path) | :delete_task(path) =>
+      project == path.project or is_at(path, view, id)
+    :move(path, name) => project == path.project or is_at(path, view, id) or project == name
   }
 }
 
