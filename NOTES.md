@@ -10,7 +10,9 @@
   server has recorded it as withdrawn too.
 - **What depends on a creation?** Here, a command that names the project or task that it would have
   made, and whatever depends on that command in turn. It isn't pointed at someone else's project or
-  task of the same name.
+  task of the same name. `P/T` names both P and T, so if I move a task into a project that's then
+  rejected, what I did to it there is withdrawn too. The alternative is to carry that out on the
+  task where it really is, even if that deletes it.
 
 ## Rules that must always hold
 1. My screen is the last state that I had from the server, with my pending commands replayed on it
@@ -26,6 +28,7 @@
 ## Other rules
 - A command's names are looked up on its user's screen when it's given, and never again. A name that
   isn't there is refused, and the script goes on. So is a command for a client that has crashed.
+- A command follows its task. If the task turns out to be in another project, it acts on it there.
 - Names are compared exactly, so Launch and launch are different projects.
 - A script's assignee has to be one of its clients, and no client can be called `server`.
 - A finished task can't be assigned, released or finished again. Anyone may delete it, and anyone

@@ -1,6 +1,6 @@
 // Commands as a user puts them, with names where a Command has ids.
 import ./board { Board, Reason }
-import ./commands { Command, Id, depends_on }
+import ./commands { Command, Id, TaskRef, depends_on }
 
 // A slash separates a project from a task, and a space separates words.
 pub type Name = Text where is_name(it)
@@ -111,16 +111,19 @@ spec fn is_at(path: TaskPath, view: Board, id: Id) -> Bool {
     and view.projects.get(task.project) == path.project
 }
 
-fn find_task(view: Board, path: TaskPath) -> Id {
+fn find_task(view: Board, path: TaskPath) -> TaskRef {
   // It finds the only task at that path, and fails only if there's none.
   claim succeeds == any id: Id { is_at(path, view, id) }
   claim if succeeds {
-    every id: Id { is_at(path, view, id) == (id == result) }
+    view.projects.get(result.seen_in) == path.project
+      and every id: Id { is_at(path, view, id) == (id == result.id) }
   }
 
   project = find_project(view, path.project)
   for id, task in view.tasks {
-    if task.title == path.title and task.project == project { return id }
+    if task.title == path.title and task.project == project {
+      return TaskRef { id, seen_in: project }
+    }
   }
 
   fail Reason.no_task

@@ -1,5 +1,5 @@
 import ./board { Task }
-import ./helpers { ann, board_of }
+import ./helpers { ann, board_of, seen }
 
 fn read_words(line: Str) -> Action? { parse(line.words().list()) }
 
@@ -41,10 +41,10 @@ fn resolved(line: Str) -> Command {
 expect resolved("create D") == :create_project("D")
 expect resolved("delete C") == :delete_project(ann(3))
 expect resolved("add C/Docs") == :add_task(ann(3), "Docs")
-expect resolved("assign A/Docs to bob") == :assign(ann(4), "bob")
-expect resolved("release B/Docs") == :release(ann(5))
-expect resolved("finish B/Docs") == :finish(ann(5))
-expect resolved("move B/Docs to C") == :move(ann(5), ann(3))
-expect resolved("delete A/Docs") == :delete_task(ann(4))
+expect resolved("assign A/Docs to bob") == :assign(seen(ann(4), ann(1)), "bob")
+expect resolved("release B/Docs") == :release(seen(ann(5), ann(2)))
+expect resolved("finish B/Docs") == :finish(seen(ann(5), ann(2)))
+expect resolved("move B/Docs to C") == :move(seen(ann(5), ann(2)), ann(3))
+expect resolved("delete A/Docs") == :delete_task(seen(ann(4), ann(1)))
 expect resolved("finish C/Docs") fails :no_task
 expect resolved("move A/Docs to D") fails :no_project

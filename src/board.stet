@@ -1,5 +1,5 @@
 // The project list, and what each command does to it. The server and the clients share these rules.
-import ./commands { Command, Id }
+import ./commands { Command, Id, TaskRef }
 
 pub type Status = unclaimed | assigned(Text) | done(Text)
 pub data Task { project: Id, title: Text, status: Status }
@@ -64,8 +64,8 @@ pub fn Board.run(edit self, id: Id, command: Command) -> ignorable Ruling {
 
   // A task is assigned if, and only if, it's unclaimed.
   claim if command is :assign(target, person) {
-    if (old @tasks).get(target)?.status == :unclaimed {
-      result is :allowed(_) and @tasks.get(target)?.status == :assigned(person)
+    if (old @tasks).get(target.id)?.status == :unclaimed {
+      result is :allowed(_) and @tasks.get(target.id)?.status == :assigned(person)
     } else {
       result is :refused(_)
     }
@@ -95,32 +95,32 @@ pub spec fn is_obstacle(reason: Reason, board: Board, author: Text, command: Com
   match reason {
     :no_project => command is :delete_project(project) | :add_task(project, _) | :move(_, project)
       and not board.projects.has(project)
-    :no_task => named_task(command) is some(task) and not board.tasks.has(task)
+    :no_task => named_task(command) is some(task) and not board.tasks.has(task.id)
     :name_taken(name) => command is :create_project(wanted)
       and wanted == name
       and any _, other in board.projects { other == name }
     :title_taken(title) => match command {
       :add_task(project, wanted) => wanted == title and has_title(board, project, title)
       :move(task, project) =>
-        board.tasks.get(task)?.title == title and has_title(board, project, title)
+        board.tasks.get(task.id)?.title == title and has_title(board, project, title)
       else => false
     }
     :has_tasks => command is :delete_project(project)
       and any _, task in board.tasks { task.project == project }
     :not_assigned =>
-      command is :release(task) | :finish(task) and board.tasks.get(task)?.status == :unclaimed
+      command is :release(task) | :finish(task) and board.tasks.get(task.id)?.status == :unclaimed
     :assigned_to(person) => command is :assign(task, _)
         | :release(task)
         | :finish(task)
         | :delete_task(task)
-      and board.tasks.get(task)?.status == :assigned(person)
+      and board.tasks.get(task.id)?.status == :assigned(person)
       and (command is :assign(_, _) or person != author)
     :finished_by(person) => command is :assign(task, _) | :release(task) | :finish(task)
-      and board.tasks.get(task)?.status == :done(person)
+      and board.tasks.get(task.id)?.status == :done(person)
   }
 }
 
-spec fn named_task(command: Command) -> Id? {
+pub spec fn named_task(command: Command) -> TaskRef? {
   match command {
     :create_project(_) | :delete_project(_) | :add_task(_, _) => none
     :assign(task, _) | :release(task) | :finish(task) | :move(task, _) | :delete_task(task) => task
@@ -138,11 +138,13 @@ pub spec fn intended_change(board: Board, id: Id, command: Command) -> Change? {
     :delete_project(project) => :remove_project(project)
     :add_task(project, title) => :put_task(id, Task { project, title, status: :unclaimed })
     :assign(task, person) =>
-      :put_task(task, Task { ..try board.tasks.get(task), status: :assigned(person) })
-    :release(task) => :put_task(task, Task { ..try board.tasks.get(task), status: :unclaimed })
-    :finish(task) => :put_task(task, Task { ..try board.tasks.get(task), status: :done(id.author) })
-    :move(task, project) => :put_task(task, Task { ..try board.tasks.get(task), project })
-    :delete_task(task) => :remove_task(task)
+      :put_task(task.id, Task { ..try board.tasks.get(task.id), status: :assigned(person) })
+    :release(task) =>
+      :put_task(task.id, Task { ..try board.tasks.get(task.id), status: :unclaimed })
+    :finish(task) =>
+      :put_task(task.id, Task { ..try board.tasks.get(task.id), status: :done(id.author) })
+    :move(task, project) => :put_task(task.id, Task { ..try board.tasks.get(task.id), project })
+    :delete_task(task) => :remove_task(task.id)
   }
 }
 
@@ -169,23 +171,23 @@ pub fn Board.ruling(self, id: Id, command: Command) -> Ruling {
     }
     :add_task(project, title) => @placing(id, Task { project, title, status: :unclaimed })
     :assign(target, person) => {
-      task = @tasks.get(target) else return :refused(:no_task)
+      task = @tasks.get(target.id) else return :refused(:no_task)
       if task.status is not :unclaimed { return :refused(task.status.as_reason()) }
-      :allowed(:put_task(target, Task { ..task, status: :assigned(person) }))
+      :allowed(:put_task(target.id, Task { ..task, status: :assigned(person) }))
     }
-    :release(target) => @ending_assignment(target, id.author, :unclaimed)
-    :finish(target) => @ending_assignment(target, id.author, :done(id.author))
+    :release(target) => @ending_assignment(target.id, id.author, :unclaimed)
+    :finish(target) => @ending_assignment(target.id, id.author, :done(id.author))
     :move(target, project) => {
-      task = @tasks.get(target) else return :refused(:no_task)
-      @placing(target, Task { ..task, project })
+      task = @tasks.get(target.id) else return :refused(:no_task)
+      @placing(target.id, Task { ..task, project })
     }
     :delete_task(target) => {
-      task = @tasks.get(target) else return :refused(:no_task)
+      task = @tasks.get(target.id) else return :refused(:no_task)
       if task.status is :assigned(person) and person != id.author {
         return :refused(:assigned_to(person))
       }
 
-      :allowed(:remove_task(target))
+      :allowed(:remove_task(target.id))
     }
   }
 }

@@ -1,7 +1,10 @@
+import ./helpers { seen }
+
 const launch = Id { author: "ann", number: 1 }
 const website = Id { author: "ann", number: 2 }
 const docs = Id { author: "ann", number: 3 }
 const unknown = Id { author: "ann", number: 4 }
+const launch_docs = seen(docs, launch)
 
 // Two projects, with one task in the first.
 fn sample(status: Status = :unclaimed) -> Board {
@@ -21,14 +24,14 @@ fn refusal(take board: Board, command: Command) -> Reason? { board.attempt(comma
 
 test "a task is assigned only if it's unclaimed" {
   var board = sample()
-  expect board.attempt(:assign(docs, "cy")) is none
+  expect board.attempt(:assign(launch_docs, "cy")) is none
   expect board == sample(:assigned("cy"))
-  expect board.attempt(:assign(docs, each("bob", "cy"))) == :assigned_to("cy")
-  expect refusal(sample(:done("cy")), :assign(docs, "bob")) == :finished_by("cy")
+  expect board.attempt(:assign(launch_docs, each("bob", "cy"))) == :assigned_to("cy")
+  expect refusal(sample(:done("cy")), :assign(launch_docs, "bob")) == :finished_by("cy")
 }
 
 test "only its assignee releases or finishes a task" {
-  command = each(Command.release(docs), Command.finish(docs))
+  command = each(Command.release(launch_docs), Command.finish(launch_docs))
   expect refusal(sample(), command) == :not_assigned
   expect refusal(sample(:assigned("cy")), command) == :assigned_to("cy")
   expect refusal(sample(:done("bob")), command) == :finished_by("bob")
@@ -39,9 +42,9 @@ test "only its assignee releases or finishes a task" {
 }
 
 test "a task is deleted unless it's assigned to someone else" {
-  expect refusal(sample(:assigned("cy")), :delete_task(docs)) == :assigned_to("cy")
+  expect refusal(sample(:assigned("cy")), :delete_task(launch_docs)) == :assigned_to("cy")
   var board = sample(each(Status.unclaimed, Status.assigned("bob"), Status.done("cy")))
-  expect board.attempt(:delete_task(docs)) is none
+  expect board.attempt(:delete_task(launch_docs)) is none
   expect board.tasks.is_empty()
 }
 
@@ -58,12 +61,20 @@ test "names are unique, and so are the titles in a project" {
   expect board.attempt(:add_task(launch, "Docs")) == :title_taken("Docs")
   expect board.attempt(:create_project("Office"), 1) is none
   expect board.attempt(:add_task(website, "Docs"), 2) is none
-  expect board.attempt(:move(docs, each(launch, website)), 3) == :title_taken("Docs")
+  expect board.attempt(:move(launch_docs, each(launch, website)), 3) == :title_taken("Docs")
 }
 
 test "a task keeps its assignee when it moves" {
   var board = sample(:assigned("cy"))
-  expect board.attempt(:move(docs, website)) is none
+  expect board.attempt(:move(launch_docs, website)) is none
+  expect board.tasks[docs] == Task { project: website, title: "Docs", status: :assigned("cy") }
+}
+
+test "a command follows its task, even if the project that it was seen in has gone" {
+  var board = sample()
+  expect board.attempt(:move(launch_docs, website)) is none
+  expect board.attempt(:delete_project(launch)) is none
+  expect board.attempt(:assign(launch_docs, "cy")) is none
   expect board.tasks[docs] == Task { project: website, title: "Docs", status: :assigned("cy") }
 }
 
@@ -71,16 +82,16 @@ test "a command that names something missing is refused" {
   on_project: List<Command> = [
     :delete_project(unknown),
     :add_task(unknown, "Logo"),
-    :move(docs, unknown),
+    :move(launch_docs, unknown),
   ]
   for command in on_project { expect refusal(sample(), command) == :no_project }
 
   on_task: List<Command> = [
-    :assign(unknown, "bob"),
-    :release(unknown),
-    :finish(unknown),
-    :move(unknown, launch),
-    :delete_task(unknown),
+    :assign(seen(unknown, launch), "bob"),
+    :release(seen(unknown, launch)),
+    :finish(seen(unknown, launch)),
+    :move(seen(unknown, launch), launch),
+    :delete_task(seen(unknown, launch)),
   ]
   for command in on_task { expect refusal(sample(), command) == :no_task }
 }

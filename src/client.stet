@@ -1,7 +1,7 @@
 // A client, which shows its user's commands at once and hears the verdicts later.
 part proofs/client
 
-import ./board { Board, Reason }
+import ./board { Board, Reason, named_task }
 import ./commands { Call, Command, Id, depends_on }
 import ./history {
   answers, count_from, has_failed, is_answer, is_board_after, is_doomed, is_in_order, is_made_by,
@@ -163,6 +163,11 @@ pub fn Client.new(name: Str) -> Client { Client { saved: Disk { name }, view: Bo
 
 // Shows a command's effect and queues it. Fails with the reason if the view doesn't allow it.
 pub fn Client.submit(edit self, command: Command, label: Str) -> Call {
+  // The view has all that the command names, unless it refuses the command anyway.
+  proved require if named_task(command) is some(task) and @view.tasks.has(task.id) {
+    @view.projects.has(task.seen_in)
+  }
+
   claim if succeeds {
     @saved.pending == old @saved.pending + [result]
       and result.command == command

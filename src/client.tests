@@ -1,9 +1,11 @@
 import ./board { Status }
-import ./helpers { ann, bob }
+import ./helpers { ann, bob, seen }
 import ./server { Server }
 
 // Ann and bob have both seen the project ann#1, which has the unclaimed task ann#2.
 type Team { server: Server, ann: Client, bob: Client }
+
+const launch_docs = seen(ann(2), ann(1))
 
 fn Team.new() -> Team {
   var team = Team { server: Server(), ann: Client("ann"), bob: Client("bob") }
@@ -26,7 +28,7 @@ fn Client.docs(self) -> Status { @view.tasks[ann(2)].status }
 
 test "a command shows at once, and is confirmed later" {
   var team = Team()
-  call = team.bob.submit(:assign(ann(2), "bob"), "")
+  call = team.bob.submit(:assign(launch_docs, "bob"), "")
   expect team.bob.docs() == :assigned("bob")
   expect team.bob.saved.confirmed == team.server.board
   expect team.bob.sync(edit team.server) == [:confirmed(call)]
@@ -35,15 +37,15 @@ test "a command shows at once, and is confirmed later" {
 
 test "a command that the view doesn't allow isn't queued" {
   var team = Team()
-  expect team.bob.submit(:finish(ann(2)), "") fails :not_assigned
+  expect team.bob.submit(:finish(launch_docs), "") fails :not_assigned
   expect team.bob.request().calls.is_empty()
-  expect team.bob.submit(:assign(ann(2), "bob"), "").id == bob(1)
+  expect team.bob.submit(:assign(launch_docs, "bob"), "").id == bob(1)
 }
 
 test "the loser of a race sees the winner, and is told why" {
   var team = Team()
-  _ = team.ann.submit(:assign(ann(2), "ann"), "")
-  call = team.bob.submit(:assign(ann(2), "bob"), "")
+  _ = team.ann.submit(:assign(launch_docs, "ann"), "")
+  call = team.bob.submit(:assign(launch_docs, "bob"), "")
   _ = team.ann.sync(edit team.server)
   expect team.bob.sync(edit team.server) == [:rejected(call, :assigned_to("ann"), [])]
   expect team.bob.docs() == :assigned("ann")
@@ -51,14 +53,14 @@ test "the loser of a race sees the winner, and is told why" {
 
 test "a pending command that stops working is kept, and may work again" {
   var team = Team()
-  _ = team.bob.submit(:assign(ann(2), "bob"), "")
-  _ = team.bob.submit(:finish(ann(2)), "")
-  _ = team.ann.submit(:assign(ann(2), "ann"), "")
+  _ = team.bob.submit(:assign(launch_docs, "bob"), "")
+  _ = team.bob.submit(:finish(launch_docs), "")
+  _ = team.ann.submit(:assign(launch_docs, "ann"), "")
   _ = team.ann.sync(edit team.server)
   team.bob.receive(team.server.patch_since(2))
   expect team.bob.docs() == :assigned("ann") and team.bob.take_notices().is_empty()
 
-  _ = team.ann.submit(:release(ann(2)), "")
+  _ = team.ann.submit(:release(launch_docs), "")
   _ = team.ann.sync(edit team.server)
   team.bob.receive(team.server.patch_since(3))
   expect team.bob.docs() == :done("bob")
@@ -67,7 +69,7 @@ test "a pending command that stops working is kept, and may work again" {
 test "patches may come early, twice, or overlapping" {
   var team = Team(), cy = Client("cy")
   first = team.server.patch_since(0)
-  _ = team.ann.submit(:assign(ann(2), "ann"), "")
+  _ = team.ann.submit(:assign(launch_docs, "ann"), "")
   _ = team.ann.sync(edit team.server)
 
   cy.receive(team.server.patch_since(2))
@@ -80,7 +82,7 @@ test "patches may come early, twice, or overlapping" {
 
 test "a crash loses neither a pending command nor a verdict that wasn't shown" {
   var team = Team()
-  call = team.bob.submit(:assign(ann(2), "bob"), "")
+  call = team.bob.submit(:assign(launch_docs, "bob"), "")
   team.bob = team.bob.crash().restart()
   expect team.bob.docs() == :assigned("bob") and team.bob.request().calls == [call]
 
@@ -98,9 +100,9 @@ test "a rejected creation is reported with its dependents, whether or not the se
   calls = [
     team.bob.submit(:create_project("Office"), ""),
     team.bob.submit(:add_task(bob(1), "Desks"), ""),
-    team.bob.submit(:assign(ann(2), "bob"), ""),
-    team.bob.submit(:assign(bob(2), "bob"), ""),
-    team.bob.submit(:move(ann(2), bob(1)), ""),
+    team.bob.submit(:assign(launch_docs, "bob"), ""),
+    team.bob.submit(:assign(seen(bob(2), bob(1)), "bob"), ""),
+    team.bob.submit(:move(launch_docs, bob(1)), ""),
   ]
 
   for call in calls[..each(1..=5)] { team.server.decide(call) }
@@ -109,7 +111,7 @@ test "a rejected creation is reported with its dependents, whether or not the se
   var notices = team.bob.take_notices()
   expect notices[0] == :rejected(calls[0], :name_taken("Office"), [calls[1], calls[3], calls[4]])
   expect team.bob.view.tasks.keys() == [ann(2)] and team.bob.docs() == :assigned("bob")
-  expect team.bob.submit(:finish(bob(2)), "") fails :no_task
+  expect team.bob.submit(:finish(seen(bob(2), bob(1))), "") fails :no_task
 
   notices += team.bob.sync(edit team.server)
   expect notices[1..] == [:confirmed(calls[2])]
@@ -124,8 +126,8 @@ test "a command that depends on two rejections is reported with the first" {
   _ = team.ann.sync(edit team.server)
   office = team.bob.submit(:create_project("Office"), "")
   logo = team.bob.submit(:add_task(ann(1), "Logo"), "")
-  assign = team.bob.submit(:assign(bob(2), "bob"), "")
-  move = team.bob.submit(:move(bob(2), bob(1)), "")
+  assign = team.bob.submit(:assign(seen(bob(2), ann(1)), "bob"), "")
+  move = team.bob.submit(:move(seen(bob(2), ann(1)), bob(1)), "")
   expect team.bob.sync(edit team.server) == [
     :rejected(office, :name_taken("Office"), [move]),
     :rejected(logo, :title_taken("Logo"), [assign]),
@@ -150,8 +152,8 @@ test "a request has the withdrawn commands too, in the order that they were give
   calls = [
     team.bob.submit(:create_project("Office"), ""),
     team.bob.submit(:add_task(bob(1), "Desks"), ""),
-    team.bob.submit(:assign(ann(2), "bob"), ""),
-    team.bob.submit(:assign(bob(2), "bob"), ""),
+    team.bob.submit(:assign(launch_docs, "bob"), ""),
+    team.bob.submit(:assign(seen(bob(2), bob(1)), "bob"), ""),
   ]
 
   team.server.decide(calls[0])

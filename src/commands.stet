@@ -11,23 +11,28 @@ pub Id is Shown {
   fn text(self) -> Text { "{@author}#{@number}" }
 }
 
+// A task, and the project that its user saw it in. The command follows the task if that has since
+// moved, so the project only counts as something that the command depends on.
+pub data TaskRef { id: Id, seen_in: Id }
+
 pub type Command =
   | create_project(name: Text)
   | delete_project(project: Id)
   | add_task(project: Id, title: Text)
-  | assign(task: Id, person: Text)
-  | release(task: Id)
-  | finish(task: Id)
-  | move(task: Id, project: Id)
-  | delete_task(task: Id)
+  | assign(task: TaskRef, person: Text)
+  | release(task: TaskRef)
+  | finish(task: TaskRef)
+  | move(task: TaskRef, project: Id)
+  | delete_task(task: TaskRef)
 
 // A command depends on the creation of each project and task that it names.
 pub spec fn depends_on(command: Command, creation: Id) -> Bool {
   match command {
     :create_project(_) => false
     :delete_project(id) | :add_task(id, _) => id == creation
-    :assign(id, _) | :release(id) | :finish(id) | :delete_task(id) => id == creation
-    :move(task, project) => task == creation or project == creation
+    :assign(task, _) | :release(task) | :finish(task) | :delete_task(task) =>
+      task.id == creation or task.seen_in == creation
+    :move(task, project) => task.id == creation or task.seen_in == creation or project == creation
   }
 }
 
@@ -37,8 +42,10 @@ pub fn Command.needs_any(self, creations: Set<Id>) -> Bool {
   match self {
     :create_project(_) => false
     :delete_project(project) | :add_task(project, _) => creations.has(project)
-    :assign(task, _) | :release(task) | :finish(task) | :delete_task(task) => creations.has(task)
-    :move(task, project) => creations.has(task) or creations.has(project)
+    :assign(task, _) | :release(task) | :finish(task) | :delete_task(task) =>
+      creations.has(task.id) or creations.has(task.seen_in)
+    :move(task, project) =>
+      creations.has(task.id) or creations.has(task.seen_in) or creations.has(project)
   }
 }
 

@@ -1,8 +1,9 @@
 import ./board { Board, Change }
-import ./commands { Call, Command, Id }
+import ./commands { Call, Command, Id, TaskRef }
 
 pub fn ann(number: Int) -> Id { Id { author: "ann", number } }
 pub fn bob(number: Int) -> Id { Id { author: "bob", number } }
+pub fn seen(id: Id, project: Id) -> TaskRef { TaskRef { id, seen_in: project } }
 pub fn call(id: Id, command: Command) -> Call { Call { id, command, label: "" } }
 
 pub fn board_of(changes: [Change]) -> Board {

@@ -20,17 +20,27 @@ pub type Model {
 
 pub fn Model.new() -> Model { Model {} }
 
-fn named_ids(command: Command) -> List<Id> {
+// What has to be there for the command to work.
+fn needed_ids(command: Command) -> List<Id> {
   match command {
     :create_project(_) => []
-    :delete_project(id) | :add_task(id, _) | :assign(id, _) => [id]
-    :release(id) | :finish(id) | :delete_task(id) => [id]
-    :move(task, project) => [task, project]
+    :delete_project(id) | :add_task(id, _) => [id]
+    :assign(task, _) | :release(task) | :finish(task) | :delete_task(task) => [task.id]
+    :move(task, project) => [task.id, project]
+  }
+}
+
+// A user names a task by its project too, though the task needn't be there any more.
+fn named_ids(command: Command) -> List<Id> {
+  match command {
+    :create_project(_) | :delete_project(_) | :add_task(_, _) => needed_ids(command)
+    :assign(task, _) | :release(task) | :finish(task) | :delete_task(task) | :move(task, _) =>
+      needed_ids(command) + [task.seen_in]
   }
 }
 
 fn objection(items: [Item], call: Call) -> Reason? {
-  for position, id in named_ids(call.command) {
+  for position, id in needed_ids(call.command) {
     if not items.any(item => item.id == id) {
       is_project = position == 1 or call.command is :delete_project(_) | :add_task(_, _)
       return if is_project { :no_project } else { :no_task }
@@ -40,10 +50,10 @@ fn objection(items: [Item], call: Call) -> Reason? {
   match call.command {
     :create_project(name) => clash(items, none, name)
     :add_task(project, title) => clash(items, project, title)
-    :move(task, project) => clash(items, project, item_with(items, task).name)
+    :move(task, project) => clash(items, project, item_with(items, task.id).name)
     :delete_project(id) => if items.any(item => item.parent == id) { :has_tasks } else { none }
-    :assign(id, _) | :release(id) | :finish(id) | :delete_task(id) => {
-      task = item_with(items, id)
+    :assign(target, _) | :release(target) | :finish(target) | :delete_task(target) => {
+      task = item_with(items, target.id)
       holder = task.holder else {
         return if call.command is :release(_) | :finish(_) { :not_assigned } else { none }
       }
@@ -76,18 +86,19 @@ fn carry_out(edit items: List<Item>, call: Call) {
   match call.command {
     :create_project(name) => items.push(Item { id: call.id, parent: none, name })
     :add_task(project, name) => items.push(Item { id: call.id, parent: project, name })
-    :delete_project(id) | :delete_task(id) => items.retain(item => item.id != id)
-    :assign(id, person) => for edit item in items {
-      if item.id == id { item.holder = person }
+    :delete_project(id) => items.retain(item => item.id != id)
+    :delete_task(task) => items.retain(item => item.id != task.id)
+    :assign(task, person) => for edit item in items {
+      if item.id == task.id { item.holder = person }
     }
-    :release(id) => for edit item in items {
-      if item.id == id { item.holder = none }
+    :release(task) => for edit item in items {
+      if item.id == task.id { item.holder = none }
     }
-    :finish(id) => for edit item in items {
-      if item.id == id { item.is_done = true }
+    :finish(task) => for edit item in items {
+      if item.id == task.id { item.is_done = true }
     }
-    :move(id, project) => for edit item in items {
-      if item.id == id { item.parent = project }
+    :move(task, project) => for edit item in items {
+      if item.id == task.id { item.parent = project }
     }
   }
 }

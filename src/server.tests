@@ -1,4 +1,4 @@
-import ./helpers { ann, bob, call }
+import ./helpers { ann, bob, call, seen }
 
 fn Server.verdicts(self) -> List<Verdict> { @log.map(decision => decision.verdict) }
 
@@ -45,7 +45,7 @@ test "whatever is built on a rejected creation is withdrawn" {
   server.maybe_crash()
   server.decide(call(bob(2), :add_task(bob(1), "Docs")))
   server.maybe_crash()
-  server.decide(call(bob(3), :assign(bob(2), "bob")))
+  server.decide(call(bob(3), :assign(seen(bob(2), bob(1)), "bob")))
   server.decide(call(bob(4), :create_project("Office")))
   expect server.verdicts()[1..] == [
     :rejected(:name_taken("Launch")),
@@ -68,7 +68,7 @@ test "a creation can't replace a task by using its id again" {
   var server = Server()
   server.decide(call(bob(1), :create_project("Launch")))
   server.decide(call(bob(2), :add_task(bob(1), "Docs")))
-  server.decide(call(ann(1), :assign(bob(2), "ann")))
+  server.decide(call(ann(1), :assign(seen(bob(2), bob(1)), "ann")))
   server.maybe_crash()
   server.decide(call(bob(2), :add_task(bob(1), "Logo")))
   expect server.log.size == 3 and server.board.tasks[bob(2)].status == :assigned("ann")

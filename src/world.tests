@@ -48,7 +48,7 @@ test "a command on a task that was moved into a rejected project is withdrawn wi
   world.say("bob", "move Office/Docs to Launch")
   world.say("bob", line)
   expect screen.rows(world.finish()) == ["Hiring", "Launch", "Office", "Office/Docs (unclaimed)"]
-  expect world.transcript().last_items(3) == [
+  expect world.transcript().filter(row => row.starts_with("40 bob") and row.contains("#")) == [
     "40 bob REJECTED bob#1 `create Launch`: there's already a project called Launch",
     "40 bob   withdrawn with it: bob#2 `move Office/Docs to Launch`",
     "40 bob   withdrawn with it: bob#3 `{line}`",
