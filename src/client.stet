@@ -203,6 +203,9 @@ pub fn Client.request(self) -> Request {
   claim result.version == @saved.version
   claim result.calls == @saved.given[count_from(@saved.heard, @saved.name)..]
 
+  // A client asks at each heartbeat, however long an outage lasts, so this mustn't copy the queue.
+  claim never allocates
+
   var calls = @saved.pending
   merge(edit calls, @saved.withdrawn)
   proof lists_the_undecided(@saved, calls)
