@@ -124,9 +124,16 @@ spec fn is_oldest_first(calls: [Call]) -> Bool {
   }
 }
 
-pub type Client { pub readonly saved: Disk, pub readonly view: Board }
+pub type Client {
+  pub readonly saved: Disk,
+
+  // These are in memory, and are worked out from what's saved after a crash.
+  pub readonly view: Board,
+  undecided: Frozen<List<Call>>,  // The pending and the withdrawn commands, which requests share.
+}
   claim identical(replayed(@saved.confirmed, @saved.pending), some(@view))
   claim has_only(@view, @saved.confirmed, @saved.pending)
+  claim @undecided.value == @saved.given[count_from(@saved.heard, @saved.name)..]
 
 // Whether each project and task in the view is confirmed, or comes from a pending command.
 spec fn has_only(view: Board, confirmed: Board, pending: [Call]) -> Bool {
@@ -159,7 +166,18 @@ fn replay(confirmed: Board, pending: [Call]) -> Board {
   view
 }
 
-pub fn Client.new(name: Str) -> Client { Client { saved: Disk { name }, view: Board() } }
+fn Disk.undecided(self) -> Frozen<List<Call>> {
+  claim result.value == @given[count_from(@heard, @name)..]
+
+  var calls = @pending
+  merge(edit calls, @withdrawn)
+  proof lists_the_undecided(self, calls)
+  Frozen.of(calls)
+}
+
+pub fn Client.new(name: Str) -> Client {
+  Client { saved: Disk { name }, view: Board(), undecided: Frozen.of([]) }
+}
 
 // Shows a command's effect and queues it. Fails with the reason if the view doesn't allow it.
 pub fn Client.submit(edit self, command: Command, label: Str) -> Call {
@@ -195,21 +213,19 @@ pub fn Client.submit(edit self, command: Command, label: Str) -> Call {
   @saved.issued += 1
   @saved.given = proof_only(@saved.given + [call])
   @saved.pending.push(call)
+  @undecided.edit_value(calls => calls.push(call))
   call
 }
 
 // Asks about every command that has no verdict. It's safe to send this any number of times.
 pub fn Client.request(self) -> Request {
   claim result.version == @saved.version
-  claim result.calls == @saved.given[count_from(@saved.heard, @saved.name)..]
+  claim result.calls.value == @saved.given[count_from(@saved.heard, @saved.name)..]
 
   // A client asks at each heartbeat, however long an outage lasts, so this mustn't copy the queue.
   claim never allocates
 
-  var calls = @saved.pending
-  merge(edit calls, @saved.withdrawn)
-  proof lists_the_undecided(@saved, calls)
-  Request { version: @saved.version, calls }
+  Request { version: @saved.version, calls: @undecided }
 }
 
 // Whether the log is one that a server could have, given only this client's real commands.
@@ -253,6 +269,7 @@ pub fn Client.receive(edit self, patch: Patch) {
   }
 
   @view = replay(@saved.confirmed, @saved.pending)
+  @undecided = @saved.undecided()
 }
 
 fn Disk.learn(edit self, decision: Decision) {
@@ -396,5 +413,5 @@ pub fn Client.crash(self) -> Disk {
 pub fn Disk.restart(self) -> Client {
   claim identical(result.saved, self)
 
-  Client { saved: self, view: replay(@confirmed, @pending) }
+  Client { saved: self, view: replay(@confirmed, @pending), undecided: @undecided() }
 }

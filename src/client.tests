@@ -19,7 +19,7 @@ fn Team.new() -> Team {
 // Makes a round trip in which nothing is lost, and returns what the user is told.
 fn Client.sync(edit self, edit server: Server) -> List<Notice> {
   request = @request()
-  for call in request.calls { server.decide(call) }
+  for call in request.calls.value { server.decide(call) }
   @receive(server.patch_since(request.version))
   @take_notices()
 }
@@ -38,7 +38,7 @@ test "a command shows at once, and is confirmed later" {
 test "a command that the view doesn't allow isn't queued" {
   var team = Team()
   expect team.bob.submit(:finish(launch_docs), "") fails :not_assigned
-  expect team.bob.request().calls.is_empty()
+  expect team.bob.request().calls.value.is_empty()
   expect team.bob.submit(:assign(launch_docs, "bob"), "").id == bob(1)
 }
 
@@ -84,7 +84,7 @@ test "a crash loses neither a pending command nor a verdict that wasn't shown" {
   var team = Team()
   call = team.bob.submit(:assign(launch_docs, "bob"), "")
   team.bob = team.bob.crash().restart()
-  expect team.bob.docs() == :assigned("bob") and team.bob.request().calls == [call]
+  expect team.bob.docs() == :assigned("bob") and team.bob.request().calls.value == [call]
 
   team.server.decide(call)
   team.bob.receive(team.server.patch_since(2))
@@ -116,7 +116,7 @@ test "a rejected creation is reported with its dependents, whether or not the se
   notices += team.bob.sync(edit team.server)
   expect notices[1..] == [:confirmed(calls[2])]
   expect team.server.log.count(decision => decision.verdict is :withdrawn) == 3
-  expect team.bob.request().calls.is_empty() and team.bob.view == team.server.board
+  expect team.bob.request().calls.value.is_empty() and team.bob.view == team.server.board
 }
 
 test "a command that depends on two rejections is reported with the first" {
@@ -132,7 +132,7 @@ test "a command that depends on two rejections is reported with the first" {
     :rejected(office, :name_taken("Office"), [move]),
     :rejected(logo, :title_taken("Logo"), [assign]),
   ]
-  expect team.bob.request().calls.is_empty()
+  expect team.bob.request().calls.value.is_empty()
 }
 
 test "an id isn't used again after a rejection or a crash" {
@@ -159,5 +159,5 @@ test "a request has the withdrawn commands too, in the order that they were give
   team.server.decide(calls[0])
   team.bob.receive(team.server.patch_since(2))
   expect team.bob.saved.pending == [calls[2]]
-  expect team.bob.request() == Request { version: 4, calls: copy calls[1..] }
+  expect team.bob.request() == Request { version: 4, calls: Frozen.of(copy calls[1..]) }
 }

@@ -2,7 +2,7 @@
 fn loaded(faults: Faults) -> Network {
   var network = Network(faults, random.new(1))
   for version in 0..1000 {
-    network.send(0, :request("ann", Request { version, calls: [] }))
+    network.send(0, :request("ann", Request { version, calls: Frozen.of([]) }))
   }
 
   network

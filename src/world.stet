@@ -81,7 +81,7 @@ spec fn is_genuine(message: Message, devices: Map<Text, Device>, log: [Decision]
   match message {
     :request(name, request) => devices.get(name) is some(device)
       and request.version <= log.size
-      and every call in request.calls { is_among(call, saved_by(device).given) }
+      and every call in request.calls.value { is_among(call, saved_by(device).given) }
     :patch(name, patch) => devices.has(name) and is_part_of(patch, log)
   }
 }
@@ -144,7 +144,7 @@ pub fn World.act(edit self, name: Str, action: Action) {
     return
   }
 
-  request = Request { version: running.saved.version, calls: [call] }
+  request = Request { version: running.saved.version, calls: Frozen.of([call]) }
   prove is_genuine(:request(name, request), @devices, log_of(@server))
   @record(name, :queued(call))
 
@@ -367,8 +367,10 @@ fn World.send_request(edit self, name: Str, take request: Request) {
 fn World.serve(edit self, sender: Str, request: Request) {
   proved require is_genuine(:request(sender, request), @devices, log_of(@server))
 
+  if @server is :down(_) { return }
+
   version_before = @log().size
-  for call in request.calls {
+  for call in request.calls.value {
     invariant is_genuine(:request(sender, request), @devices, log_of(@server))
 
     @decide(call)
