@@ -223,3 +223,21 @@ test "a node that crashed by chance has an even chance of restarting at a heartb
 
   expect 75 < restarts < 125
 }
+
+fn World.in_flight(self) -> List<Message> {
+  var network = copy @network, messages = List<Message>()
+  while network.next_by(Int.max_value()) is some(packet) { messages.push(packet.message) }
+  messages
+}
+
+test "a busy client on a slow network isn't sent the log again for each of its commands" {
+  var world = World(["ann"], Faults { jitter: 100 }, 1)
+  for number in 0..400 {
+    world.say("ann", "create P{number}")
+    world.wait(1)
+  }
+
+  carried = world.in_flight()
+    .sum(message => if message is :patch(_, patch) { patch.decisions.size } else { 0 })
+  expect world.log().size > 200 and carried <= 2 * world.log().size
+}
