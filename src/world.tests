@@ -241,3 +241,28 @@ test "a busy client on a slow network isn't sent the log again for each of its c
     .sum(message => if message is :patch(_, patch) { patch.decisions.size } else { 0 })
   expect world.log().size > 200 and carried <= 2 * world.log().size
 }
+
+type Who = ann | bob
+type Jitter = u32 where it <= 1000
+
+// Each command and each verdict is sent once when it's new, and may be sent again at a heartbeat,
+// whose round trip ends before the next. The network may then repeat either.
+test "no command or verdict is on its way to a node more than four times at once" (
+  turns: List<(Who, u8)>,
+  faults: Faults,
+  jitter: Jitter,
+  seed: Int,
+) {
+  var world = pair(Faults { ..faults, jitter }, seed)
+  for turn, (who, pause) in turns {
+    for number in 0..5 { world.say(who.name, "create P{turn}-{number}") }
+    world.wait(pause)
+
+    deliveries = world.in_flight().flat_map(message => match message {
+      :request(_, request) => request.calls.value.map(call => (Text(server_name), call.id))
+      :patch(name, patch) => patch.decisions.map(decision => (name, decision.id))
+    })
+
+    expect deliveries.group_by(delivery => delivery).all((_, copies) => copies.size <= 4)
+  }
+}
