@@ -35,7 +35,8 @@
   may move any task. Moving a task to the project that it's in is refused, as its title is taken.
 - A command that depends on several rejected creations is reported with the first of them.
 - A client sends each command at once. It sends all its undecided commands, and asks for what it has
-  missed, when it comes online and at each heartbeat, which is every 100 ms plus twice the jitter.
+  missed, only when it comes online and at each heartbeat, which is every 100 ms plus twice the
+  jitter. So after it misses a patch, its verdicts wait for one of those.
 - What a client sent before it went offline or crashed may still arrive and be decided.
 - A verdict that arrived just before a crash is shown after the restart.
 - A node that crashes by chance has an even chance of restarting at each heartbeat. One that a script

@@ -20,7 +20,7 @@ fn Team.new() -> Team {
 fn Client.sync(edit self, edit server: Server) -> List<Notice> {
   request = @request()
   for call in request.calls.value { server.decide(call) }
-  @receive(server.patch_since(request.version))
+  @receive(server.patch_since(request.version else panic("it asks for what it missed")))
   @take_notices()
 }
 

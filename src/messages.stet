@@ -9,9 +9,9 @@ pub type Verdict =
 
 pub data Decision { id: Id, verdict: Verdict }
 
-// Asks for these commands to be decided, and for the decisions that the client hasn't seen. A
+// Asks for these commands to be decided and, if it has a version, for the decisions since that. A
 // version is a number of decisions, counted from the start of the server's log.
-pub data Request { version: Size, calls: Frozen<List<Call>> }
+pub data Request { version: Size?, calls: Frozen<List<Call>> }
 
 // The part of the server's log that comes after version `from`. A command's verdict and its change
 // travel together, so a client can't replay a command over a state that already includes it.

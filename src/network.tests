@@ -12,7 +12,7 @@ fn loaded(faults: Faults) -> Network {
 fn Network.drain(edit self, deadline: Int) -> List<Int> {
   var numbers = List<Int>()
   while @next_by(deadline) is some(packet) {
-    if packet.message is :request(_, request) { numbers.push(request.version) }
+    if packet.message is :request(_, Request { version: some(number), .. }) { numbers.push(number) }
   }
 
   numbers

@@ -80,7 +80,7 @@ spec fn is_in_step(saved: client.Disk, log: [Decision]) -> Bool {
 spec fn is_genuine(message: Message, devices: Map<Text, Device>, log: [Decision]) -> Bool {
   match message {
     :request(name, request) => devices.get(name) is some(device)
-      and request.version <= log.size
+      and (request.version else 0) <= log.size
       and every call in request.calls.value { is_among(call, saved_by(device).given) }
     :patch(name, patch) => devices.has(name) and is_part_of(patch, log)
   }
@@ -131,7 +131,8 @@ pub fn World.log(self) -> [Decision] {
   }
 }
 
-// A user gives a command. Only that one is sent, since the next heartbeat makes up for any loss.
+// A user gives a command. Only that one is sent, and it doesn't ask for what the client has missed,
+// since the next heartbeat makes up for any loss.
 pub fn World.act(edit self, name: Str, action: Action) {
   label = action.label()
   :up(running) = edit @devices[name].client else {
@@ -144,7 +145,7 @@ pub fn World.act(edit self, name: Str, action: Action) {
     return
   }
 
-  request = Request { version: running.saved.version, calls: Frozen.of([call]) }
+  request = Request { version: none, calls: Frozen.of([call]) }
   prove is_genuine(:request(name, request), @devices, log_of(@server))
   @record(name, :queued(call))
 
@@ -362,8 +363,8 @@ fn World.send_request(edit self, name: Str, take request: Request) {
   if @devices[name].is_online { @network.send(@now, :request(name, request)) }
 }
 
-// The server decides what's new in a request. The sender gets all that it has missed, and the
-// others get the new decisions.
+// The server decides what's new in a request. Every client gets the new decisions, and the sender
+// also gets all that it has missed, if it asked.
 fn World.serve(edit self, sender: Str, request: Request) {
   proved require is_genuine(:request(sender, request), @devices, log_of(@server))
 
@@ -384,7 +385,8 @@ fn World.serve(edit self, sender: Str, request: Request) {
   }
 
   for name in recipients {
-    patch = running.patch_since(if name == sender { request.version } else { version_before })
+    asked = if name == sender { request.version } else { none }
+    patch = running.patch_since(asked else version_before)
     if not patch.decisions.is_empty() { @network.send(@now, :patch(name, patch)) }
   }
 }

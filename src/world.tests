@@ -246,8 +246,9 @@ type Who = ann | bob
 type Jitter = u32 where it <= 1000
 
 // Each command and each verdict is sent once when it's new, and may be sent again at a heartbeat,
-// whose round trip ends before the next. The network may then repeat either.
-test "no command or verdict is on its way to a node more than four times at once" (
+// whose round trip ends before the next. A network that repeats messages can double each of those,
+// and the server answers both copies of a heartbeat.
+test "only a few copies of a command or a verdict are on their way to a node at once" (
   turns: List<(Who, u8)>,
   faults: Faults,
   jitter: Jitter,
@@ -263,6 +264,9 @@ test "no command or verdict is on its way to a node more than four times at once
       :patch(name, patch) => patch.decisions.map(decision => (name, decision.id))
     })
 
-    expect deliveries.group_by(delivery => delivery).all((_, copies) => copies.size <= 4)
+    for (node, _), copies in deliveries.group_by(delivery => delivery) {
+      most = if faults.duplicates == 0 { 2 } else if node == server_name { 4 } else { 6 }
+      expect copies.size <= most
+    }
   }
 }
