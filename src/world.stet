@@ -134,6 +134,8 @@ pub fn World.log(self) -> [Decision] {
 // A user gives a command. Only that one is sent, and it doesn't ask for what the client has missed,
 // since the next heartbeat makes up for any loss.
 pub fn World.act(edit self, name: Str, action: Action) {
+  claim @is_set_up_like(old self)
+
   label = action.label()
   :up(running) = edit @devices[name].client else {
     @record(name, :refused(label, "the app isn't running"))
@@ -159,6 +161,11 @@ pub fn World.act(edit self, name: Str, action: Action) {
 
 // Crashes a node, which stays down until `restart`.
 pub fn World.stop(edit self, name: Str) {
+  claim every node: Text {
+    @stopped.has(node) == ((old @stopped).has(node) or node == name)
+      and @devices.get(node)?.is_online == (old @devices).get(node)?.is_online
+  }
+
   @stopped.add(name)
   @crash(name)
 }
@@ -189,6 +196,7 @@ pub fn World.restart(edit self, name: Str) {
 
 // An offline client neither sends nor receives, but what it has already sent still arrives.
 pub fn World.set_online(edit self, name: Str, is_online: Bool) {
+  claim @stopped == old @stopped
   claim every node: Text {
     @devices.get(node)?.is_online
       == if node == name { some(is_online) } else { (old @devices).get(node)?.is_online }
@@ -206,7 +214,7 @@ pub fn World.set_online(edit self, name: Str, is_online: Bool) {
 pub fn World.step(edit self, deadline: Int) -> Bool {
   require deadline >= @now
 
-  claim if (old self).is_connected() { @is_connected() }
+  claim @is_set_up_like(old self)
 
   if @network.next_by(min(deadline, @next_heartbeat)) is some(packet) {
     @now = packet.arrival
@@ -226,8 +234,12 @@ pub fn World.step(edit self, deadline: Int) -> Bool {
 }
 
 pub fn World.wait(edit self, duration: Int) {
+  claim @is_set_up_like(old self)
+
   deadline = @now + duration
-  while @step(deadline) {}
+  while @step(deadline) {
+    invariant @is_set_up_like(old self)
+  }
 }
 
 // Runs until every client that can reach the server has caught up with it. It waits for a node that
@@ -237,19 +249,19 @@ pub fn World.settle(edit self) {
     if device.is_online and not @stopped.has(name) { has_caught_up(device, log_of(@server)) }
   }
 
-  claim if (old self).is_connected() { @is_connected() }
+  claim @is_set_up_like(old self)
 
   if @stopped.has(server_name) { return }
 
   // Waiting for one client at a time saves looking at all of them after every message.
   while @devices.any((name, _) => @is_catching_up(name)) {
-    invariant if (old self).is_connected() { @is_connected() }
+    invariant @is_set_up_like(old self)
 
     for name in @devices.keys() {
-      invariant if (old self).is_connected() { @is_connected() }
+      invariant @is_set_up_like(old self)
 
       while @is_catching_up(name) {
-        invariant if (old self).is_connected() { @is_connected() }
+        invariant @is_set_up_like(old self)
 
         _ = @step(@next_heartbeat)
       }
@@ -266,6 +278,15 @@ spec fn has_caught_up(device: Device, log: [Decision]) -> Bool {
     and running.saved.heard == log
     and count_from(log, running.saved.name) == running.saved.given.size
     and is_board_after(running.view, log)
+}
+
+// Whether the same nodes are stopped, and the same clients are offline. `settle` doesn't wait for
+// those, so nothing but a step that says so may change them.
+spec fn World.is_set_up_like(self, other: World) -> Bool {
+  every node: Text {
+    @stopped.has(node) == other.stopped.has(node)
+      and @devices.get(node)?.is_online == other.devices.get(node)?.is_online
+  }
 }
 
 // Whether no node is stopped or offline, though some may have crashed by chance.
@@ -314,11 +335,11 @@ pub fn World.finish(edit self) -> ignorable Board {
 
 // A node that crashed by chance comes back at one of the next few heartbeats.
 fn World.heartbeat(edit self) {
-  claim if (old self).is_connected() { @is_connected() }
+  claim @is_set_up_like(old self)
 
   @next_heartbeat += heartbeat_interval(@faults)
   for name in [server_name] + @devices.keys() {
-    invariant if (old self).is_connected() { @is_connected() }
+    invariant @is_set_up_like(old self)
 
     if not @stopped.has(name) and @rng.chance(0.5) { @restart(name) }
     if name != server_name { @poll(name) }
