@@ -13,6 +13,9 @@
   task of the same name. `P/T` names both P and T, so if I move a task into a project that's then
   rejected, what I did to it there is withdrawn too. The alternative is to carry that out on the
   task where it really is, even if that deletes it.
+- **Should a late delete remove a task that someone has since finished?** Here it does. If I delete
+  an unclaimed task while offline, and you take and finish it meanwhile, my delete is accepted. The
+  alternative is to reject it, as it would be if you hadn't finished.
 
 ## Rules that must always hold
 1. My screen is the last state that I had from the server, with my pending commands replayed on it
@@ -38,7 +41,8 @@
   missed, only when it comes online and at each heartbeat, which is every 100 ms plus twice the
   jitter. So after it misses a patch, its verdicts wait for one of those.
 - What a client sent before it went offline or crashed may still arrive and be decided.
-- A verdict that arrived just before a crash is shown after the restart.
+- A verdict that arrived just before a crash is shown after the restart. A restart prints only the
+  rows that have changed since the screen was last drawn.
 - A node that crashes by chance has an even chance of restarting at each heartbeat. One that a script
   crashes stays down until the script restarts it or ends, and `settle` doesn't wait for it.
 - A step that changes nothing, such as restarting a node that's up, prints nothing.

@@ -58,7 +58,7 @@ the protocol, and `server` and `client` the two kinds of node. `world` runs them
 
 A restart replays the server's whole log, and each patch redraws a whole list, so the time for a run
 grows faster than its length. 100,000 random steps take about 8 seconds and 250,000 about 50. Adding
-5,000 tasks takes about 5.
+5,000 tasks takes about 5. A `wait` plays every heartbeat, so a week's takes about 2.
 
 ## What's proved
 These hold for every call that returns, in any run, whatever is lost, repeated or delayed, and
@@ -67,6 +67,7 @@ whoever crashes. No proof says that a run ends, or that it never stops with an e
 **The list**
 - No task is without its project. No two projects share a name, and no two tasks in a project share
   a title. So a name that's looked up on a screen finds the one thing of that name, if there is one.
+- A command depends on just the projects and tasks that its user named. `P/T` names both P and T.
 - The list refuses a command only for a reason that's true, and allows it if there's no such reason.
   It then makes the change that was asked for. A task can be assigned just when it's unclaimed.
 - On the server, nobody else's command takes or deletes a task that's assigned to you.
@@ -102,8 +103,10 @@ Whole runs with random faults are compared with a separate, plain model (src/mod
 the other tests check what the proofs leave out:
 - That requests are sent and answered, so that every command is decided in the end, every notice is
   told, and a run ends.
-- That a user's words become the right command. Only looking up each name is proved.
+- That a user's words become the right command. Only looking up each name, and what the command
+  depends on, are proved.
 - Which reason is given when several are true, or when a name isn't on the screen.
+- That a long outage is quick to run, and that only a few copies of anything are on their way.
 - What's printed: the wording, and that the changes add up to the right screen.
 - The options, reading scripts, and the simulation's clock, faults and crashes. Of the network, it's
   proved only that it never makes up or alters a message.
