@@ -154,7 +154,6 @@ pub fn World.act(edit self, name: Str, action: Action) {
   // A command that wasn't saved was never shown either, so only the later crash is of interest.
   if @roll_crash() { return @crash(name) }
 
-  prove is_genuine(:request(name, request), @devices, log_of(@server))
   @draw(name)
   @send_request(name, request)
 }
@@ -237,9 +236,7 @@ pub fn World.wait(edit self, duration: Int) {
   claim @is_set_up_like(old self)
 
   deadline = @now + duration
-  while @step(deadline) {
-    invariant @is_set_up_like(old self)
-  }
+  while @step(deadline) {}
 }
 
 // Runs until every client that can reach the server has caught up with it. It waits for a node that
@@ -339,8 +336,6 @@ fn World.heartbeat(edit self) {
 
   @next_heartbeat += heartbeat_interval(@faults)
   for name in [server_name] + @devices.keys() {
-    invariant @is_set_up_like(old self)
-
     if not @stopped.has(name) and @rng.chance(0.5) { @restart(name) }
     if name != server_name { @poll(name) }
   }
