@@ -7,6 +7,7 @@ const offline: Str = embed "../examples/offline.txt"
 const offline_output: Str = embed "../examples/offline.out"
 const crashes: Str = embed "../examples/crashes.txt"
 const crashes_output: Str = embed "../examples/crashes.out"
+const deletes = embed "../examples/deletes/"
 
 fn with_tool(scene: fn()) {
   scenarios.run(main, autostart: false, files: [("story", "clients ann\nann: create A\n")], scene)
@@ -16,6 +17,19 @@ test "each example prints the output that's kept beside it" with scenarios {
   (story, output) = each((race, race_output), (offline, offline_output), (crashes, crashes_output))
   with_tool(() => {
     expect run_command("play -", input: story) == CommandResult { stdout: output }
+  })
+}
+
+fn delete_example(name: Str) -> Text {
+  (_, bytes) = deletes.first_where(file => file.0 == name) else panic("no example {name}")
+  bytes.utf8_lossy()
+}
+
+test "someone else's finished task is deleted only by a user who saw it as done" with scenarios {
+  name = each("late", "again", "replayed", "later-commands", "seen")
+  with_tool(() => {
+    expect run_command("play -", input: delete_example("{name}.txt"))
+      == CommandResult { stdout: delete_example("{name}.out") }
   })
 }
 
