@@ -1,6 +1,7 @@
 // Whole runs, with several users at once, compared with the model.
 import ./model { Model }
 import ./network { Faults }
+import ./script
 
 fn Model.follow(edit self, edit run: World) {
   for entry in run.take_entries() { @observe(entry) }
@@ -35,6 +36,41 @@ test "any mix of faults and moves agrees with the model" (
       :settle => run.settle()
     }
 
+    model.follow(edit run)
+  }
+
+  model.follow_to_the_end(edit run)
+}
+
+// What a user may do to one task, or to their client, in a turn.
+table Turn        | steps: Str {
+  take_it         | "_: assign P/T to _"
+  do_it           | "_: assign P/T to _\n_: finish P/T"
+  delete          | "_: delete P/T"
+  do_and_delete   | "_: assign P/T to _\n_: finish P/T\n_: delete P/T"
+  move_and_delete | "_: move P/T to Q\n_: delete Q/T"
+  add_again       | "_: add P/T"
+  drop_out        | "offline _"
+  come_back       | "online _"
+  crash           | "crash _\nrestart _"
+}
+
+// A crowd spreads itself over many tasks, so it seldom has two people finish the same one.
+test "any race to finish and delete one task agrees with the model" (
+  turns: List<(u8, Turn, u8)>,
+  faults: Faults,
+  seed: Int,
+) {
+  names = ["ann", "bob", "cy"]
+  var source = "clients ann bob cy\nann: create P\nann: create Q\nann: add P/T\nsettle\n"
+  for (who, turn, pause) in turns {
+    source.add("{turn.steps.replace("_", names[who % 3])}\nwait {pause}\n")
+  }
+
+  story = script.parse(source)
+  var run = World(story.clients, faults, seed), model = Model()
+  for step in story.steps {
+    step.perform(edit run)
     model.follow(edit run)
   }
 

@@ -16,6 +16,7 @@ pub type Model {
   decided: Map<Id, Outcome> = Map(),
   told: Map<Id, Outcome> = Map(),
   screens: Map<Text, List<Text>> = Map(),  // Put together from the changes that were printed.
+  seen: Map<Id, List<Text>> = Map(),       // Its user's screen, as each command was given.
 }
 
 pub fn Model.new() -> Model { Model {} }
@@ -39,7 +40,7 @@ fn named_ids(command: Command) -> List<Id> {
   }
 }
 
-fn objection(items: [Item], call: Call) -> Reason? {
+fn Model.objection(self, items: [Item], call: Call) -> Reason? {
   for position, id in needed_ids(call.command) {
     if not items.any(item => item.id == id) {
       is_project = position == 1 or call.command is :delete_project(_) | :add_task(_, _)
@@ -59,7 +60,9 @@ fn objection(items: [Item], call: Call) -> Reason? {
       }
 
       if task.is_done {
-        return if call.command is :delete_task(_) { none } else { :finished_by(holder) }
+        may_delete = call.label.strip_prefix("delete ") is some(path)
+          and (holder == call.id.author or @seen[call.id].has("{path} (done by {holder})"))
+        return if may_delete { none } else { :finished_by(holder) }
       }
 
       if call.command is :assign(_, _) or holder != call.id.author {
@@ -80,8 +83,8 @@ fn clash(items: [Item], parent: Id?, name: Text) -> Reason? {
   if parent is none { :name_taken(name) } else { :title_taken(name) }
 }
 
-fn carry_out(edit items: List<Item>, call: Call) {
-  if objection(items, call) is not none { return }
+fn Model.carry_out(self, edit items: List<Item>, call: Call) {
+  if @objection(items, call) is not none { return }
 
   match call.command {
     :create_project(name) => items.push(Item { id: call.id, parent: none, name })
@@ -116,7 +119,10 @@ fn Model.pending(self, name: Str) -> List<Call> {
 
 pub fn Model.observe(edit self, entry: Entry) {
   match entry.event {
-    :queued(call) => @calls.push(call)
+    :queued(call) => {
+      @calls.push(call)
+      @seen[call.id] = @screens.get(entry.node) else []
+    }
     :decided(decision) => @observe_decision(decision)
     :told(:confirmed(call)) => @observe_report(entry.node, call, :accepted)
     :told(:rejected(call, reason, withdrawn)) => {
@@ -141,7 +147,7 @@ fn Model.observe_decision(edit self, decision: Decision) {
   var items = @states[@states.size - 1]
   expected: Outcome = if named_ids(call.command).any(id => @decided[id] != :accepted) {
     :withdrawn
-  } else if objection(items, call) is some(reason) {
+  } else if @objection(items, call) is some(reason) {
     :rejected(reason)
   } else {
     :accepted
@@ -153,7 +159,7 @@ fn Model.observe_decision(edit self, decision: Decision) {
     :withdrawn => Outcome.withdrawn
   }
 
-  if expected is :accepted { carry_out(edit items, call) }
+  if expected is :accepted { @carry_out(edit items, call) }
   @states.push(items)
   @decided[decision.id] = expected
 }
@@ -186,7 +192,7 @@ fn redraw(edit rows: List<Text>, change: Str) {
 // A screen has to show the server's list at that version, with the pending commands replayed on it.
 pub fn Model.check_screen(self, name: Str, version: Int) {
   var items = @states[version]
-  for call in @pending(name) { carry_out(edit items, call) }
+  for call in @pending(name) { @carry_out(edit items, call) }
   shown: List<Text> = @screens.get(name) else []
   expect shown.sorted() == items.map(item => row(items, item)).sorted()
 }
