@@ -1,5 +1,5 @@
 // Commands as a user puts them, with names where a Command has ids.
-import ./board { Board, Reason }
+import ./board { Board, Reason, is_as_seen }
 import ./commands { Command, Id, TaskRef, depends_on }
 
 // A slash separates a project from a task, and a space separates words.
@@ -66,6 +66,8 @@ pub fn Action.resolve(self, view: Board) -> Command {
     every id: Id { depends_on(result, id) == is_named(id, self, view) }
   }
 
+  claim if succeeds { is_as_seen(result, view) }
+
   match self {
     :create(project) => :create_project(project)
     :delete_project(project) => :delete_project(find_project(view, project))
@@ -74,7 +76,10 @@ pub fn Action.resolve(self, view: Board) -> Command {
     :release(path) => :release(find_task(view, path))
     :finish(path) => :finish(find_task(view, path))
     :move(path, project) => :move(find_task(view, path), find_project(view, project))
-    :delete_task(path) => :delete_task(find_task(view, path))
+    :delete_task(path) => {
+      task = find_task(view, path)
+      :delete_task(task, if view.tasks[task.id].status is :done(person) { person } else { none })
+    }
   }
 }
 

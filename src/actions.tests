@@ -33,6 +33,7 @@ fn resolved(line: Str) -> Command {
     :put_project(ann(3), "C"),
     :put_task(ann(4), Task { project: ann(1), title: "Docs", status: :unclaimed }),
     :put_task(ann(5), Task { project: ann(2), title: "Docs", status: :unclaimed }),
+    :put_task(ann(6), Task { project: ann(1), title: "Logo", status: :done("bob") }),
   ])
 
   (read_words(line) else panic("not an action")).resolve(view)
@@ -45,6 +46,7 @@ expect resolved("assign A/Docs to bob") == :assign(seen(ann(4), ann(1)), "bob")
 expect resolved("release B/Docs") == :release(seen(ann(5), ann(2)))
 expect resolved("finish B/Docs") == :finish(seen(ann(5), ann(2)))
 expect resolved("move B/Docs to C") == :move(seen(ann(5), ann(2)), ann(3))
-expect resolved("delete A/Docs") == :delete_task(seen(ann(4), ann(1)))
+expect resolved("delete A/Docs") == :delete_task(seen(ann(4), ann(1)), none)
+expect resolved("delete A/Logo") == :delete_task(seen(ann(6), ann(1)), "bob")
 expect resolved("finish C/Docs") fails :no_task
 expect resolved("move A/Docs to D") fails :no_project

@@ -112,7 +112,7 @@ pub spec fn is_obstacle(reason: Reason, board: Board, author: Text, command: Com
     :assigned_to(person) => command is :assign(task, _)
         | :release(task)
         | :finish(task)
-        | :delete_task(task)
+        | :delete_task(task, _)
       and board.tasks.get(task.id)?.status == :assigned(person)
       and (command is :assign(_, _) or person != author)
     :finished_by(person) => command is :assign(task, _) | :release(task) | :finish(task)
@@ -123,7 +123,17 @@ pub spec fn is_obstacle(reason: Reason, board: Board, author: Text, command: Com
 pub spec fn named_task(command: Command) -> TaskRef? {
   match command {
     :create_project(_) | :delete_project(_) | :add_task(_, _) => none
-    :assign(task, _) | :release(task) | :finish(task) | :move(task, _) | :delete_task(task) => task
+    :assign(task, _) | :release(task) | :finish(task) | :move(task, _) | :delete_task(task, _) =>
+      task
+  }
+}
+
+// Whether a delete says truly who has finished its task on this board, or that nobody has.
+pub spec fn is_as_seen(command: Command, view: Board) -> Bool {
+  if command is :delete_task(task, seen_done_by) {
+    every person: Text {
+      (seen_done_by == person) == (view.tasks.get(task.id)?.status == :done(person))
+    }
   }
 }
 
@@ -144,7 +154,7 @@ pub spec fn intended_change(board: Board, id: Id, command: Command) -> Change? {
     :finish(task) =>
       :put_task(task.id, Task { ..try board.tasks.get(task.id), status: :done(id.author) })
     :move(task, project) => :put_task(task.id, Task { ..try board.tasks.get(task.id), project })
-    :delete_task(task) => :remove_task(task.id)
+    :delete_task(task, _) => :remove_task(task.id)
   }
 }
 
@@ -181,7 +191,7 @@ pub fn Board.ruling(self, id: Id, command: Command) -> Ruling {
       task = @tasks.get(target.id) else return :refused(:no_task)
       @placing(target.id, Task { ..task, project })
     }
-    :delete_task(target) => {
+    :delete_task(target, _) => {
       task = @tasks.get(target.id) else return :refused(:no_task)
       if task.status is :assigned(person) and person != id.author {
         return :refused(:assigned_to(person))

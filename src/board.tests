@@ -42,9 +42,9 @@ test "only its assignee releases or finishes a task" {
 }
 
 test "a task is deleted unless it's assigned to someone else" {
-  expect refusal(sample(:assigned("cy")), :delete_task(launch_docs)) == :assigned_to("cy")
+  expect refusal(sample(:assigned("cy")), :delete_task(launch_docs, none)) == :assigned_to("cy")
   var board = sample(each(Status.unclaimed, Status.assigned("bob"), Status.done("cy")))
-  expect board.attempt(:delete_task(launch_docs)) is none
+  expect board.attempt(:delete_task(launch_docs, none)) is none
   expect board.tasks.is_empty()
 }
 
@@ -91,7 +91,7 @@ test "a command that names something missing is refused" {
     :release(seen(unknown, launch)),
     :finish(seen(unknown, launch)),
     :move(seen(unknown, launch), launch),
-    :delete_task(seen(unknown, launch)),
+    :delete_task(seen(unknown, launch), none),
   ]
   for command in on_task { expect refusal(sample(), command) == :no_task }
 }

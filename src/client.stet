@@ -1,7 +1,7 @@
 // A client, which shows its user's commands at once and hears the verdicts later.
 part proofs/client
 
-import ./board { Board, Reason, named_task }
+import ./board { Board, Reason, is_as_seen, named_task }
 import ./commands { Call, Command, Id, depends_on }
 import ./history {
   answers, count_from, has_failed, is_answer, is_board_after, is_doomed, is_in_order, is_made_by,
@@ -185,6 +185,9 @@ pub fn Client.submit(edit self, command: Command, label: Str) -> Call {
   proved require if named_task(command) is some(task) and @view.tasks.has(task.id) {
     @view.projects.has(task.seen_in)
   }
+
+  // The server takes a delete's word for what its user saw.
+  proved require is_as_seen(command, @view)
 
   claim if succeeds {
     @saved.pending == old @saved.pending + [result]

@@ -23,14 +23,14 @@ pub type Command =
   | release(task: TaskRef)
   | finish(task: TaskRef)
   | move(task: TaskRef, project: Id)
-  | delete_task(task: TaskRef)
+  | delete_task(task: TaskRef, seen_done_by: Text?)  // Who its user saw had finished it, if anyone.
 
 // A command depends on the creation of each project and task that it names.
 pub spec fn depends_on(command: Command, creation: Id) -> Bool {
   match command {
     :create_project(_) => false
     :delete_project(id) | :add_task(id, _) => id == creation
-    :assign(task, _) | :release(task) | :finish(task) | :delete_task(task) =>
+    :assign(task, _) | :release(task) | :finish(task) | :delete_task(task, _) =>
       task.id == creation or task.seen_in == creation
     :move(task, project) => task.id == creation or task.seen_in == creation or project == creation
   }
@@ -42,7 +42,7 @@ pub fn Command.needs_any(self, creations: Set<Id>) -> Bool {
   match self {
     :create_project(_) => false
     :delete_project(project) | :add_task(project, _) => creations.has(project)
-    :assign(task, _) | :release(task) | :finish(task) | :delete_task(task) =>
+    :assign(task, _) | :release(task) | :finish(task) | :delete_task(task, _) =>
       creations.has(task.id) or creations.has(task.seen_in)
     :move(task, project) =>
       creations.has(task.id) or creations.has(task.seen_in) or creations.has(project)

@@ -26,7 +26,7 @@ fn needed_ids(command: Command) -> List<Id> {
   match command {
     :create_project(_) => []
     :delete_project(id) | :add_task(id, _) => [id]
-    :assign(task, _) | :release(task) | :finish(task) | :delete_task(task) => [task.id]
+    :assign(task, _) | :release(task) | :finish(task) | :delete_task(task, _) => [task.id]
     :move(task, project) => [task.id, project]
   }
 }
@@ -35,7 +35,7 @@ fn needed_ids(command: Command) -> List<Id> {
 fn named_ids(command: Command) -> List<Id> {
   match command {
     :create_project(_) | :delete_project(_) | :add_task(_, _) => needed_ids(command)
-    :assign(task, _) | :release(task) | :finish(task) | :delete_task(task) | :move(task, _) =>
+    :assign(task, _) | :release(task) | :finish(task) | :delete_task(task, _) | :move(task, _) =>
       needed_ids(command) + [task.seen_in]
   }
 }
@@ -53,7 +53,7 @@ fn Model.objection(self, items: [Item], call: Call) -> Reason? {
     :add_task(project, title) => clash(items, project, title)
     :move(task, project) => clash(items, project, item_with(items, task.id).name)
     :delete_project(id) => if items.any(item => item.parent == id) { :has_tasks } else { none }
-    :assign(target, _) | :release(target) | :finish(target) | :delete_task(target) => {
+    :assign(target, _) | :release(target) | :finish(target) | :delete_task(target, _) => {
       task = item_with(items, target.id)
       holder = task.holder else {
         return if call.command is :release(_) | :finish(_) { :not_assigned } else { none }
@@ -90,7 +90,7 @@ fn Model.carry_out(self, edit items: List<Item>, call: Call) {
     :create_project(name) => items.push(Item { id: call.id, parent: none, name })
     :add_task(project, name) => items.push(Item { id: call.id, parent: project, name })
     :delete_project(id) => items.retain(item => item.id != id)
-    :delete_task(task) => items.retain(item => item.id != task.id)
+    :delete_task(task, _) => items.retain(item => item.id != task.id)
     :assign(task, person) => for edit item in items {
       if item.id == task.id { item.holder = person }
     }

@@ -58,6 +58,16 @@ pub fn Server.decide(edit self, call: Call) {
     }
   }
 
+  // A finished task stays so, unless it's deleted by its finisher or by someone who saw who that
+  // was.
+  claim every id, task in old @board.tasks {
+    if task.status is :done(person) and @board.tasks.get(id)?.status != :done(person) {
+      call.command is :delete_task(target, seen_done_by)
+        and target.id == id
+        and (call.id.author == person or seen_done_by == person)
+    }
+  }
+
   if not @is_due(call.id) { return }
 
   proof verdict_is_final(@log, call.id)
