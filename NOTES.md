@@ -13,9 +13,6 @@
   task of the same name. `P/T` names both P and T, so if I move a task into a project that's then
   rejected, what I did to it there is withdrawn too. The alternative is to carry that out on the
   task where it really is, even if that deletes it.
-- **Should a late delete remove a task that someone has since finished?** Here it does. If I delete
-  an unclaimed task while offline, and you take and finish it meanwhile, my delete is accepted. The
-  alternative is to reject it, as it would be if you hadn't finished.
 
 ## Rules that must always hold
 1. My screen is the last state that I had from the server, with my pending commands replayed on it
@@ -27,6 +24,8 @@
 4. I hear how each of my commands ended exactly once, and with the reason if it was rejected.
 5. Nobody takes or deletes a task that's assigned to me, and no task is left without its project.
 6. Once messages get through again, everyone sees the same list as the server.
+7. Nobody else deletes a task that I finished unless they saw that I'd finished it when they gave
+   the delete, whatever is lost, repeated or delayed, and whoever crashes.
 
 ## Other rules
 - A command's names are looked up on its user's screen when it's given, and never again. A name that
@@ -34,8 +33,13 @@
 - A command follows its task. If the task turns out to be in another project, it acts on it there.
 - Names are compared exactly, so Launch and launch are different projects.
 - A script's assignee has to be one of its clients, and no client can be called `server`.
-- A finished task can't be assigned, released or finished again. Anyone may delete it, and anyone
-  may move any task. Moving a task to the project that it's in is refused, as its title is taken.
+- A finished task can't be assigned, released or finished again. Anyone may move any task. Moving a
+  task to the project that it's in is refused, as its title is taken.
+- A delete of a task that bob finished is rejected with `the task was finished by bob`, unless it's
+  bob's own or its user's screen showed the task as done by bob when it was given. What they see
+  afterwards doesn't count, but they can give the delete again.
+- Replay follows that rule too, so the row is on the screen while such a delete is pending.
+- A rejected delete withdraws nothing. Later commands are judged with the task still there.
 - A command that depends on several rejected creations is reported with the first of them.
 - A client sends each command at once. It sends all its undecided commands, and asks for what it has
   missed, only when it comes online and at each heartbeat, which is every 100 ms plus twice the

@@ -44,7 +44,7 @@ that starts with `#` is a comment. A name is one word with no slash. See example
 | `ann: assign P/T to bob` | Assigns a task, if it's unclaimed |
 | `ann: release P/T`, `ann: finish P/T` | Gives up or finishes a task, if it's assigned to ann |
 | `ann: move P/T to Q` | Moves a task, if Q has none with that title |
-| `ann: delete P/T` | Deletes a task, unless it's assigned to someone else |
+| `ann: delete P/T` | Deletes a task, unless someone else has it, or finished it and ann's screen didn't show that |
 | `ann: delete P` | Deletes a project, if it's empty |
 | `offline ann`, `online ann` | Cuts or restores a client's connection |
 | `crash ann`, `restart ann` | Stops or starts a client, or `server`. It keeps only what it saved |

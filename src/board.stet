@@ -115,8 +115,14 @@ pub spec fn is_obstacle(reason: Reason, board: Board, author: Text, command: Com
         | :delete_task(task, _)
       and board.tasks.get(task.id)?.status == :assigned(person)
       and (command is :assign(_, _) or person != author)
-    :finished_by(person) => command is :assign(task, _) | :release(task) | :finish(task)
-      and board.tasks.get(task.id)?.status == :done(person)
+    :finished_by(person) => match command {
+      :assign(task, _) | :release(task) | :finish(task) =>
+        board.tasks.get(task.id)?.status == :done(person)
+      :delete_task(task, seen_done_by) => board.tasks.get(task.id)?.status == :done(person)
+        and person != author
+        and seen_done_by != person
+      else => false
+    }
   }
 }
 
@@ -191,13 +197,14 @@ pub fn Board.ruling(self, id: Id, command: Command) -> Ruling {
       task = @tasks.get(target.id) else return :refused(:no_task)
       @placing(target.id, Task { ..task, project })
     }
-    :delete_task(target, _) => {
+    :delete_task(target, seen_done_by) => {
       task = @tasks.get(target.id) else return :refused(:no_task)
-      if task.status is :assigned(person) and person != id.author {
-        return :refused(:assigned_to(person))
+      match task.status {
+        :assigned(person) if person != id.author => :refused(:assigned_to(person))
+        :done(person) if person != id.author and seen_done_by != person =>
+          :refused(:finished_by(person))
+        else => :allowed(:remove_task(target.id))
       }
-
-      :allowed(:remove_task(target.id))
     }
   }
 }

@@ -41,11 +41,23 @@ test "only its assignee releases or finishes a task" {
   expect board == sample(if command is :release(_) { :unclaimed } else { :done("bob") })
 }
 
-test "a task is deleted unless it's assigned to someone else" {
+test "an unfinished task is deleted unless it's assigned to someone else" {
   expect refusal(sample(:assigned("cy")), :delete_task(launch_docs, none)) == :assigned_to("cy")
-  var board = sample(each(Status.unclaimed, Status.assigned("bob"), Status.done("cy")))
+  var board = sample(each(Status.unclaimed, Status.assigned("bob")))
   expect board.attempt(:delete_task(launch_docs, none)) is none
   expect board.tasks.is_empty()
+}
+
+test "a finished task is deleted only by its finisher, or by someone who saw who that was" {
+  finisher = each("bob", "cy")
+  seen_done_by: Text? = each(none, some("bob"), some("cy"), some("dee"))
+  var board = sample(:done(finisher))
+  reason = board.attempt(:delete_task(launch_docs, seen_done_by))
+  if finisher == "bob" or seen_done_by == "cy" {
+    expect reason is none and board.tasks.is_empty()
+  } else {
+    expect reason == :finished_by("cy") and board == sample(:done("cy"))
+  }
 }
 
 test "only an empty project is deleted" {
