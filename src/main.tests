@@ -69,6 +69,64 @@ test "bad input exits with 2 before anything is run" with scenarios {
   })
 }
 
+test "a script whose lines end in a bare CR is run" with scenarios {
+  with_tool(() => {
+    stdout = """
+           0  ann     queued ann#1 `create P`
+           0  ann       + P
+          10  server  accepts ann#1
+          20  ann     confirmed ann#1 `create P`
+          20  bob       + P
+
+      Everyone sees:
+        P
+      Commands: 1 accepted, 0 rejected, 0 withdrawn
+      Messages: 3 sent, 0 lost, 0 duplicated
+      Crashes: 0
+
+      """
+    expect run_command("play -", input: "clients ann bob\rann: create P\r")
+      == CommandResult { stdout }
+  })
+}
+
+test "line ends may be mixed, and each ends a comment and counts as one line" with scenarios {
+  with_tool(() => {
+    input = "# Mixed line ends.\rclients ann bob\r\nann: create P\n# A comment ends here.\r"
+      + "ann: add P/T\r\rsettle\r\nbob: assign P/T to bob"
+    stdout = """
+           0  ann     queued ann#1 `create P`
+           0  ann       + P
+           1  ann     queued ann#2 `add P/T`
+           1  ann       + P/T (unclaimed)
+          10  server  accepts ann#1
+          11  server  accepts ann#2
+          20  ann     confirmed ann#1 `create P`
+          20  bob       + P
+          21  ann     confirmed ann#2 `add P/T`
+          21  bob       + P/T (unclaimed)
+          21  bob     queued bob#1 `assign P/T to bob`
+          21  bob       ~ P/T (unclaimed) -> P/T (assigned to bob)
+          31  server  accepts bob#1
+          41  ann       ~ P/T (unclaimed) -> P/T (assigned to bob)
+          41  bob     confirmed bob#1 `assign P/T to bob`
+
+      Everyone sees:
+        P
+        P/T (assigned to bob)
+      Commands: 3 accepted, 0 rejected, 0 withdrawn
+      Messages: 9 sent, 0 lost, 0 duplicated
+      Crashes: 0
+
+      """
+    expect run_command("play -", input: input) == CommandResult { stdout }
+
+    refused = run_command("play -", input: "clients ann bob\r\n\rann: create P\n\r\nann: shout\r")
+    expect refused.exit_code == 2 and refused.stdout == ""
+    expect refused.stderr.starts_with("verdicts: line 5: ")
+  })
+}
+
 test "a damaged script is either run or refused" (position: u16, new_byte: u8?) with scenarios {
   var input = copy each(race, offline, crashes).bytes
   index = Int(position) % input.size
