@@ -39,3 +39,33 @@ expect mistake("clients ann\nwait -1") == (2, :bad_wait)
 expect mistake("clients ann\nwait 4294967296") == (2, :bad_wait)
 expect mistake("clients ann\nclients bob") == (2, :bad_step)
 expect mistake(['\n', 0xff]) == (2, :not_utf8)
+
+table Line | content: Str {
+  blank    | ""
+  comment  | "# settle"
+  step     | "settle"
+  wrong    | "shout"
+}
+
+table LineEnd | content: Str {
+  lf          | "\n"
+  cr_lf       | "\r\n"
+  cr          | "\r"
+}
+
+test "every line is read and counted, whatever ends it" (lines: List<(LineEnd, Line)>) {
+  var source = "clients ann", line_number = 1, steps = List<Step>(), wrong_lines = List<Int>()
+  for (end, line) in lines {
+    // An LF straight after a CR is the rest of that line end.
+    if not (end is :lf and source.ends_with("\r")) { line_number += 1 }
+    source.add("{end.content}{line.content}")
+    if line is :step { steps.push(:settle) }
+    if line is :wrong { wrong_lines.push(line_number) }
+
+    if wrong_lines.first() is some(first) {
+      expect mistake(source) == (first, :bad_step)
+    } else {
+      expect parse(source) == Script { clients: ["ann"], steps }
+    }
+  }
+}
