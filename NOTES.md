@@ -26,6 +26,7 @@
 6. Once messages get through again, everyone sees the same list as the server.
 7. Nobody else deletes a task that I finished unless they saw that I'd finished it when they gave
    the delete, whatever is lost, repeated or delayed, and whoever crashes.
+8. A script runs the same whichever of the three line ends it uses.
 
 ## Other rules
 - A command's names are looked up on its user's screen when it's given, and never again. A name that

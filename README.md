@@ -35,7 +35,8 @@ A bad option or script exits with 2, before anything is run.
 
 ## Scripts
 A script begins with a line such as `clients ann bob`, and has one step on each line after it. A line
-that starts with `#` is a comment. A name is one word with no slash. See examples/.
+that starts with `#` is a comment. A name is one word with no slash. Lines end with LF, CR LF or a CR
+alone, in any mix. See examples/.
 
 | Step | What it does |
 |-|-|

@@ -28,9 +28,12 @@ pub data Mistake { line_number: Int, problem: Problem }
 
 const byte_order_mark = "\u{feff}"  // Some editors begin a file with one.
 
+// A line may end with LF, CR LF or a CR alone.
+fn with_lf_ends(source: [u8]) -> List<u8> { source.replace("\r\n", "\n").replace("\r", "\n") }
+
 pub fn parse(source: [u8]) -> Script {
   var clients = Set<Text>(), steps = List<Step>(), line_number = 0
-  for line in (source.strip_prefix(byte_order_mark) else source).split('\n') {
+  for line in with_lf_ends(source.strip_prefix(byte_order_mark) else source).split('\n') {
     line_number += 1
     text = line.utf8() else fail Mistake { line_number, problem: :not_utf8 }
     words = text.words().list()
