@@ -1,18 +1,7 @@
 # Notes
 
 ## Open questions about the spec
-- **Is a command queued if the client's own copy refuses it?** Here it isn't. The user is told why
-  at once, and the server never sees it.
-- **What if a pending command no longer works when it's replayed?** Here it has no effect on the
-  view, but stays pending, since the server has the last word and may yet accept it.
-- **Does the server decide a withdrawn command?** Here it does, once, like any other. The client
-  tells its user as soon as it hears of the rejection, and goes on sending the command until the
-  server has recorded it as withdrawn too.
-- **What depends on a creation?** Here, a command that names the project or task that it would have
-  made, and whatever depends on that command in turn. It isn't pointed at someone else's project or
-  task of the same name. `P/T` names both P and T, so if I move a task into a project that's then
-  rejected, what I did to it there is withdrawn too. The alternative is to carry that out on the
-  task where it really is, even if that deletes it.
+None.
 
 ## Rules that must always hold
 1. My screen is the last state that I had from the server, with my pending commands replayed on it
@@ -29,10 +18,21 @@
 8. A script runs the same whichever of the three line ends it uses.
 
 ## Other rules
+- A command that the client's own copy refuses isn't queued. The user is told why at once, and the
+  server never sees it.
+- A pending command that no longer works has no effect on the view, but stays pending, since the
+  server may yet accept it.
+- The server decides a withdrawn command, once, like any other. The client tells its user as soon as
+  it hears of the rejection, and goes on sending the command until the server has withdrawn it too.
+- A command depends on the creation of each project and task that it names, and on whatever those
+  depend on. It isn't pointed at someone else's project or task of the same name.
+- `P/T` names both P and T, and a command depends on both. So if I move a task into a project that's
+  then rejected, what I did to it there is withdrawn too.
 - A command's names are looked up on its user's screen when it's given, and never again. A name that
   isn't there is refused, and the script goes on. So is a command for a client that has crashed.
 - A command follows its task. If the task turns out to be in another project, it acts on it there.
-- Names are compared exactly, so Launch and launch are different projects.
+- Names are compared exactly, so Launch and launch are different projects. Names that only look
+  alike, such as two spellings of é or one with a zero-width space, are different names too.
 - A script's assignee has to be one of its clients, and no client can be called `server`.
 - A finished task can't be assigned, released or finished again. Anyone may move any task. Moving a
   task to the project that it's in is refused, as its title is taken.

@@ -58,6 +58,16 @@ test "a name that isn't on the screen is refused, and the run goes on" with scen
   })
 }
 
+test "names that only look alike are different names" with scenarios {
+  name = "Caf\u{e9}"
+  twin = each("Cafe\u{301}", "Caf\u{200b}\u{e9}")
+  input = "clients ann\nann: create {name}\nann: create {twin}\n"
+    + "ann: add {name}/{name}\nann: add {name}/{twin}"
+  with_tool(() => {
+    expect run_command("play -", input: input).stdout.contains("Commands: 4 accepted, 0 rejected")
+  })
+}
+
 test "bad input exits with 2 before anything is run" with scenarios {
   with_tool(() => {
     expect run_command("play -", input: "clients ann\nann: create A\ncrash bob")
