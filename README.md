@@ -45,7 +45,7 @@ alone, in any mix. See examples/.
 | `ann: assign P/T to bob` | Assigns a task, if it's unclaimed |
 | `ann: release P/T`, `ann: finish P/T` | Gives up or finishes a task, if it's assigned to ann |
 | `ann: move P/T to Q` | Moves a task, if Q has none with that title |
-| `ann: delete P/T` | Deletes a task, unless someone else has it, or finished it and ann's screen didn't show that |
+| `ann: delete P/T` | Deletes a task, unless it's assigned to someone else, or done by someone else and ann's screen didn't show that |
 | `ann: delete P` | Deletes a project, if it's empty |
 | `offline ann`, `online ann` | Cuts or restores a client's connection |
 | `crash ann`, `restart ann` | Stops or starts a client, or `server`. It keeps only what it saved |
@@ -72,6 +72,8 @@ whoever crashes. No proof says that a run ends, or that it never stops with an e
 - The list refuses a command only for a reason that's true, and allows it if there's no such reason.
   It then makes the change that was asked for. A task can be assigned just when it's unclaimed.
 - On the server, nobody else's command takes or deletes a task that's assigned to you.
+- On the server, a task that you finished stays done by you until you delete it, or someone does
+  whose delete says that they saw it as done by you.
 
 **The server**
 - It decides a command when it's the next from its client, and otherwise ignores it. Its log has
@@ -84,7 +86,8 @@ whoever crashes. No proof says that a run ends, or that it never stops with an e
 - Its view always equals its last server state with its pending commands replayed in the order that
   they were given, including after a restart. That state is the one that the server had at the
   client's version.
-- It queues a command just when its view allows it, and never uses an id twice.
+- It queues a command just when its view allows it, and never uses an id twice. A delete says that
+  its task was seen as done by someone just when the view had it so as the delete was queued.
 - The request that it makes for a heartbeat has all its commands that it has no verdict for, oldest
   first, including the withdrawn ones, and no others.
 - Each verdict that it gets is for the oldest of those, and it withdraws the same commands as the
@@ -104,13 +107,14 @@ Whole runs with random faults are compared with a separate, plain model (src/mod
 the other tests check what the proofs leave out:
 - That requests are sent and answered, so that every command is decided in the end, every notice is
   told, and a run ends.
-- That a user's words become the right command. Only looking up each name, and what the command
-  depends on, are proved.
+- That a user's words become the right command. Only looking up each name, what the command
+  depends on, and what a delete says that its user saw, are proved.
 - Which reason is given when several are true, or when a name isn't on the screen.
 - That a long outage is quick to run, and that only a few copies of anything are on their way.
-- What's printed: the wording, and that the changes add up to the right screen.
-- The options, reading scripts, and the simulation's clock, faults and crashes. Of the network, it's
-  proved only that it never makes up or alters a message.
+- What's printed: the wording, and that the changes add up to the right screen. So it's only tested
+  that the view that a delete goes by is what had been printed.
+- The options, reading scripts with any line ends, and the simulation's clock, faults and crashes.
+  Of the network, it's proved only that it never makes up or alters a message.
 
 One rule is checked as it runs: at the end, what was drawn on each screen equals the server's list.
 A failure stops the program. The disks are simulated, and a save is all or nothing.
