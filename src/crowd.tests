@@ -61,6 +61,7 @@ test "any race to finish and delete one task agrees with the model" (
   faults: Faults,
   seed: Int,
 ) {
+  set_time_limit(120s)
   names = ["ann", "bob", "cy"]
   var source = "clients ann bob cy\nann: create P\nann: create Q\nann: add P/T\nsettle\n"
   for (who, turn, pause) in turns {
