@@ -13,9 +13,13 @@ None.
 4. I hear how each of my commands ended exactly once, and with the reason if it was rejected.
 5. Nobody takes or deletes a task that's assigned to me, and no task is left without its project.
 6. Once messages get through again, everyone sees the same list as the server.
-7. Nobody else deletes a task that I finished unless they saw that I'd finished it when they gave
-   the delete, whatever is lost, repeated or delayed, and whoever crashes.
+7. Nobody else deletes a task that I finished unless they saw that I'd finished it when they first
+   gave the delete, whatever is lost, repeated or delayed, and whoever crashes. A retry isn't seeing.
 8. A script runs the same whichever of the three line ends it uses.
+9. Each of my rejected or withdrawn commands stays kept until a retry queues or replaces it, or I
+   discard it. It's queued again at most once, whatever is lost, repeated or delayed, and whoever
+   crashes.
+10. A retried command acts only on what I meant, or on what I put in its place.
 
 ## Other rules
 - A command that the client's own copy refuses isn't queued. The user is told why at once, and the
@@ -38,10 +42,21 @@ None.
   task to the project that it's in is refused, as its title is taken.
 - A delete of a task that bob finished is rejected with `the task was finished by bob`, unless it's
   bob's own or its user's screen showed the task as done by bob when it was given. What they see
-  afterwards doesn't count, but they can give the delete again.
+  afterwards doesn't count, even in a retry, but they can type the delete again.
 - Replay follows that rule too, so the row is on the screen while such a delete is pending.
 - A rejected delete withdraws nothing. Later commands are judged with the task still there.
 - A command that depends on several rejected creations is reported with the first of them.
+- A command that a retry leaves kept under its own number can be retried like a rejected one, with
+  `as` or `into` if it's of the right kind.
+- If the screen refuses a command that's retried with `as` or `into`, that name or project is
+  forgotten. `into` on an `add` or `move` doesn't make P stand for the old project in other commands.
+- A retried command depends on the project that its task is in now, and not the one that it was in.
+  So it goes ahead even if an earlier move of its task stays kept.
+- A retried command whose task is missing has the reason `the task doesn't exist`, before any other.
+- A retry's new commands go in one message, and it sends none if it queues nothing. If it queues
+  any, it has one chance of crashing its client, after all of it is saved. `kept` and `discard` have
+  none.
+- A kept command's number may have leading zeros, as a `wait` may. It's printed without them.
 - A client sends each command at once. It sends all its undecided commands, and asks for what it has
   missed, only when it comes online and at each heartbeat, which is every 100 ms plus twice the
   jitter. So after it misses a patch, its verdicts wait for one of those.
@@ -52,3 +67,5 @@ None.
   crashes stays down until the script restarts it or ends, and `settle` doesn't wait for it.
 - A step that changes nothing, such as restarting a node that's up, prints nothing.
 - In a random run, a step that falls to a crashed client gives no command.
+- A made-up user picks any of their kept commands, and then discards it or retries it in one of the
+  forms that fit it. They never list what's kept.
