@@ -58,6 +58,22 @@ fn parse_path(word: Str) -> TaskPath? {
   TaskPath { project: try Name.of(project), title: try Name.of(try title) }
 }
 
+// What a user can do with the work that's kept for them.
+pub type KeptAction = | list
+
+pub fn KeptAction.label(self) -> Text {
+  match self {
+    :list => "kept"
+  }
+}
+
+pub fn parse_kept_action(words: [Str]) -> KeptAction? {
+  match words {
+    ["kept"] => :list
+    else => none
+  }
+}
+
 // Looks the names up on the user's screen. This happens just once, so a replayed command still
 // means what its user was looking at, even if someone else has since taken the name.
 pub fn Action.resolve(self, view: Board) -> Command {

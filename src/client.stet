@@ -7,6 +7,7 @@ import ./history {
   answers, count_from, has_failed, is_answer, is_board_after, is_doomed, is_in_order, is_made_by,
   is_safe, is_safe_after, verdict_is_final, was_accepted,
 }
+import ./kept { Kept }
 import ./messages { Decision, Patch, Request, is_part_of, news }
 
 // How one of the user's commands ended.
@@ -21,7 +22,8 @@ pub type Disk {
   pub readonly pending: List<Call> = [],    // The commands that have no verdict, oldest first.
   // These aren't replayed, but the server has yet to decide them.
   pub readonly withdrawn: List<Call> = [],
-  pub readonly notices: List<Notice> = [],  // These wait here so that a crash can't lose them.
+  pub readonly notices: List<Notice> = [],    // These wait here so that a crash can't lose them.
+  pub readonly kept: Map<Int, Kept> = Map(),  // The work that was turned down, by number.
 
   // These are only for the claims, and take no space.
   pub readonly heard: ProofOnly<List<Decision>> = proof_only([]),  // The decisions that arrived.
@@ -320,6 +322,7 @@ fn Disk.learn(edit self, decision: Decision) {
       merge(edit @withdrawn, dependents)
       proof still_cut_off(dependents, @heard, @withdrawn, @heard)
       proof still_cut_off(old @withdrawn, old @heard, @withdrawn, @heard)
+      @kept[call.id.number] = Kept { call, reason, dependents }
       @notices.push(:rejected(call, reason, dependents))
     }
     // The rejection that caused this came earlier in the log, so the user has been told.
@@ -405,6 +408,11 @@ pub fn Client.take_notices(edit self) -> List<Notice> {
 
   @saved.shown = proof_only(@saved.shown + @saved.notices)
   replace(edit @saved.notices, [])
+}
+
+// All the work that's kept, oldest first.
+pub fn Client.list_kept(self) -> List<Kept> {
+  @saved.kept.values().sorted_by(work => work.call.id.number)
 }
 
 pub fn Client.crash(self) -> Disk {

@@ -1,6 +1,7 @@
 // What happens in a run, and how it's worded.
 import ./client { Notice }
 import ./commands { Call }
+import ./kept { Kept }
 import ./messages { Decision }
 
 pub type Event =
@@ -8,6 +9,7 @@ pub type Event =
   | refused(label: Text, reason: Text)  // The command was turned down on the spot, and not queued.
   | redrawn(changes: List<Text>)
   | told(Notice)
+  | listed(List<Kept>)
   | decided(Decision)
   | crashed
   | restarted
@@ -24,6 +26,7 @@ pub fn Event.lines(self) -> List<Text> {
     :told(:confirmed(call)) => ["confirmed {describe(call)}"]
     :told(:rejected(call, reason, withdrawn)) => ["REJECTED {describe(call)}: {reason}"]
       + withdrawn.map(dependent => "  withdrawn with it: {describe(dependent)}")
+    :listed(all) => if all.is_empty() { ["nothing is kept"] } else { all.flat_map(kept_lines) }
     :decided(Decision { id, verdict: :accepted(_) }) => ["accepts {id}"]
     :decided(Decision { id, verdict: :rejected(reason) }) => ["rejects {id}: {reason}"]
     :decided(Decision { id, verdict: :withdrawn }) => ["withdraws {id}"]
@@ -32,6 +35,11 @@ pub fn Event.lines(self) -> List<Text> {
     :went_offline => ["goes offline"]
     :came_online => ["comes online"]
   }
+}
+
+fn kept_lines(work: Kept) -> List<Text> {
+  ["kept {describe(work.call)}: {work.reason}"]
+    + work.dependents.map(dependent => "  kept with it: {describe(dependent)}")
 }
 
 fn describe(call: Call) -> Text { "{call.id} `{call.label}`" }

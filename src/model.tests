@@ -133,7 +133,7 @@ pub fn Model.observe(edit self, entry: Entry) {
     :redrawn(changes) => for change in changes {
       redraw(edit @screens.get_or_insert(entry.node, []), change)
     }
-    :refused(_, _) | :crashed | :restarted | :went_offline | :came_online => {}
+    :listed(_) | :refused(_, _) | :crashed | :restarted | :went_offline | :came_online => {}
   }
 }
 

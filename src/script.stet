@@ -1,9 +1,10 @@
 // A script says who does what, and what goes wrong, one step on each line.
-import ./actions { Action, Name }
+import ./actions { Action, KeptAction, Name }
 import ./world { World, server_name }
 
 pub type Step =
   | act(client: Text, Action)
+  | act_on_kept(client: Text, KeptAction)
   | offline(client: Text)
   | online(client: Text)
   | crash(node: Text)
@@ -20,6 +21,7 @@ pub table Problem | message: LogLine {
   repeated_client | "a client is listed twice"
   unknown_client  | "that isn't one of the clients"
   bad_action      | "expected create P, add P/T, assign P/T to CLIENT, release P/T, finish P/T, move P/T to P, delete P or delete P/T"
+  bad_kept_action | "expected kept"
   bad_wait        | "expected a number of milliseconds, from 0 to 4294967295"
   bad_step        | "expected CLIENT: COMMAND, offline CLIENT, online CLIENT, crash NODE, restart NODE, wait MS or settle"
 }
@@ -71,6 +73,10 @@ fn parse_clients(words: [Str]) -> Set<Text> {
 
 fn parse_step(words: [Str], clients: Set<Text>) -> Step {
   match words {
+    [first, "kept", ..] if first.strip_suffix(":") is some(name) => {
+      action = actions.parse_kept_action(words[1..]) else fail Problem.bad_kept_action
+      :act_on_kept(known_client(name, clients), action)
+    }
     [first, ..] if first.strip_suffix(":") is some(name) => {
       action = actions.parse(words[1..]) else fail Problem.bad_action
       if action is :assign(_, person) { _ = known_client(person, clients) }
@@ -103,6 +109,10 @@ pub fn Step.perform(self, edit run: World) {
     :act(name, action) => {
       run.act(name, action)
       run.wait(1)  // Otherwise a long script would give all its commands before any verdict came.
+    }
+    :act_on_kept(name, action) => {
+      run.act_on_kept(name, action)
+      run.wait(1)
     }
     :offline(name) => run.set_online(name, false)
     :online(name) => run.set_online(name, true)

@@ -35,6 +35,8 @@ expect mistake("clients ann\nann: assign A/B to bob") == (2, :unknown_client)
 expect mistake("clients ann\noffline server") == (2, :unknown_client)
 expect mistake("clients ann\ncrash bob") == (2, :unknown_client)
 expect mistake("clients ann\nann:") == (2, :bad_action)
+expect mistake("clients ann\nann: kept 1") == (2, :bad_kept_action)
+expect mistake("clients ann\nbob: kept") == (2, :unknown_client)
 expect mistake("clients ann\nwait -1") == (2, :bad_wait)
 expect mistake("clients ann\nwait 4294967296") == (2, :bad_wait)
 expect mistake("clients ann\nclients bob") == (2, :bad_step)

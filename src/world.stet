@@ -1,6 +1,6 @@
 // A server and its clients, run on a simulated clock and network. The same seed gives the same run.
 import random
-import ./actions { Action }
+import ./actions { Action, KeptAction }
 import ./board { Board }
 import ./client { Client, Notice, can_hear, is_among }
 import ./commands { Call }
@@ -12,6 +12,7 @@ import ./screen
 import ./server { Server }
 
 pub const server_name = "server"
+const not_running = "the app isn't running"
 
 // A node that's down has only what it saved.
 pub type Node<Running, Disk> = up(Running) | down(Disk)
@@ -138,7 +139,7 @@ pub fn World.act(edit self, name: Str, action: Action) {
 
   label = action.label()
   :up(running) = edit @devices[name].client else {
-    @record(name, :refused(label, "the app isn't running"))
+    @record(name, :refused(label, not_running))
     return
   }
 
@@ -156,6 +157,20 @@ pub fn World.act(edit self, name: Str, action: Action) {
 
   @draw(name)
   @send_request(name, request)
+}
+
+// A user deals with the work that their client has kept.
+pub fn World.act_on_kept(edit self, name: Str, action: KeptAction) {
+  claim @is_set_up_like(old self)
+
+  :up(running) = edit @devices[name].client else {
+    @record(name, :refused(action.label(), not_running))
+    return
+  }
+
+  match action {
+    :list => @record(name, :listed(running.list_kept()))
+  }
 }
 
 // Crashes a node, which stays down until `restart`.

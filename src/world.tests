@@ -6,7 +6,9 @@ fn World.transcript(edit self) -> List<Text> {
 }
 
 fn World.say(edit self, name: Str, line: Str) {
-  @act(name, actions.parse(line.words().list()) else panic("not an action"))
+  words = line.words().list()
+  if actions.parse_kept_action(words) is some(action) { return @act_on_kept(name, action) }
+  @act(name, actions.parse(words) else panic("not an action"))
 }
 
 fn pair(faults: Faults = Faults {}, seed: Int = 0) -> World { World(["ann", "bob"], faults, seed) }
@@ -269,4 +271,44 @@ test "only a few copies of a command or a verdict are on their way to a node at 
       expect copies.size <= most
     }
   }
+}
+
+// Ann has taken the names A and B. Bob has given these commands without knowing, and has heard how
+// they ended.
+fn after_clash(lines: [Str]) -> World {
+  var world = pair()
+  for line in ["create A", "create B"] { world.say("ann", line) }
+  for line in lines { world.say("bob", line) }
+  world.settle()
+  world
+}
+
+// What's printed as bob takes a step.
+fn World.answer(edit self, line: Str) -> List<Text> {
+  _ = @take_entries()
+  @say("bob", line)
+  @take_entries().flat_map(entry => entry.event.lines())
+}
+
+test "rejected work is listed by number, offline too, and outlives a crash" {
+  var world = after_clash(["create A", "create B", "add B/y", "create C", "add A/x"])
+  world.set_online("bob", each(false, true))
+  if each(false, true) {
+    world.stop("bob")
+    expect world.answer("kept") == ["refused `kept`: the app isn't running"]
+    world.restart("bob")
+  }
+
+  expect world.answer("kept") == [
+    "kept bob#1 `create A`: there's already a project called A",
+    "  kept with it: bob#5 `add A/x`",
+    "kept bob#2 `create B`: there's already a project called B",
+    "  kept with it: bob#3 `add B/y`",
+  ]
+}
+
+test "a command that's accepted, refused on the spot or still pending isn't kept" {
+  var world = after_clash(["create C", "add D/x"])
+  world.say("bob", "create D")
+  expect world.answer("kept") == ["nothing is kept"]
 }

@@ -1,0 +1,6 @@
+// The work that a client keeps for its user after a rejection.
+import ./board { Reason }
+import ./commands { Call }
+
+// A command that was turned down, and the later ones that depend on it, oldest first.
+pub data Kept { call: Call, reason: Reason, dependents: List<Call> }
