@@ -415,14 +415,16 @@ pub fn Client.list_kept(self) -> List<Kept> {
   @saved.kept.values().sorted_by(work => work.call.id.number)
 }
 
-pub fn Client.crash(self) -> Disk {
-  claim identical(result, @saved)
+pub fn Client.crash(take self) -> Disk {
+  claim identical(result, old @saved)
 
   @saved
 }
 
-pub fn Disk.restart(self) -> Client {
-  claim identical(result.saved, self)
+pub fn Disk.restart(take self) -> Client {
+  claim identical(result.saved, old self)
 
-  Client { saved: self, view: replay(@confirmed, @pending), undecided: @undecided() }
+  view = replay(@confirmed, @pending)
+  undecided = @undecided()
+  Client { saved: self, view, undecided }
 }

@@ -198,11 +198,11 @@ pub fn World.restart(edit self, name: Str) {
   @stopped.swap_remove(name)
   if name == server_name {
     if @server is :up(_) { return }
-    flip(edit @server)
+    flip_server(edit @server)
     @record(name, :restarted)
   } else {
-    :down(disk) = @devices[name].client else return
-    @devices[name].client = :up(disk.restart())
+    if @devices[name].client is :up(_) { return }
+    flip_client(edit @devices[name].client)
     @record(name, :restarted)
     @draw(name)
   }
@@ -366,10 +366,10 @@ fn World.roll_fate(edit self) -> Fate {
 fn World.crash(edit self, name: Str) {
   if name == server_name {
     if @server is :down(_) { return }
-    flip(edit @server)
+    flip_server(edit @server)
   } else {
-    :up(running) = @devices[name].client else return
-    @devices[name].client = :down(running.crash())
+    if @devices[name].client is :down(_) { return }
+    flip_client(edit @devices[name].client)
   }
 
   @crash_count += 1
@@ -377,8 +377,16 @@ fn World.crash(edit self, name: Str) {
 }
 
 // Crashes a server that's up, or restarts one that's down, without copying its log.
-fn flip(edit node: Node<Server, server.Disk>) {
+fn flip_server(edit node: Node<Server, server.Disk>) {
   node = match replace(edit node, :up(Server())) {
+    :up(running) => :down(running.crash())
+    :down(disk) => :up(disk.restart())
+  }
+}
+
+// Does the same for a client, without copying its kept work.
+fn flip_client(edit node: Node<Client, client.Disk>) {
+  node = match replace(edit node, :up(Client(""))) {
     :up(running) => :down(running.crash())
     :down(disk) => :up(disk.restart())
   }
