@@ -59,20 +59,27 @@ fn parse_path(word: Str) -> TaskPath? {
 }
 
 // What a user can do with the work that's kept for them.
-pub type KeptAction = | list
+pub type KeptAction = list | discard(Number)
+
+// A command's place among its user's commands.
+pub type Number = Int where 1 <= it <= 4_294_967_295
 
 pub fn KeptAction.label(self) -> Text {
   match self {
     :list => "kept"
+    :discard(number) => "discard {number}"
   }
 }
 
 pub fn parse_kept_action(words: [Str]) -> KeptAction? {
   match words {
     ["kept"] => :list
+    ["discard", number] => :discard(try parse_number(number))
     else => none
   }
 }
+
+fn parse_number(digits: Str) -> Number? { Number.of(try digits.parse_digits(10)) }
 
 // Looks the names up on the user's screen. This happens just once, so a replayed command still
 // means what its user was looking at, even if someone else has since taken the name.

@@ -7,6 +7,10 @@ test "an action's label reads back as the same action" (action: Action) {
   expect read_words(action.label()) == action
 }
 
+test "a step on kept work reads back from its label" (action: KeptAction) {
+  expect parse_kept_action(action.label().words().list()) == action
+}
+
 test "a malformed action is refused" {
   line = each(
     "",

@@ -7,7 +7,7 @@ import ./history {
   answers, count_from, has_failed, is_answer, is_board_after, is_doomed, is_in_order, is_made_by,
   is_safe, is_safe_after, verdict_is_final, was_accepted,
 }
-import ./kept { Kept }
+import ./kept { Kept, Refusal }
 import ./messages { Decision, Patch, Request, is_part_of, news }
 
 // How one of the user's commands ended.
@@ -413,6 +413,11 @@ pub fn Client.take_notices(edit self) -> List<Notice> {
 // All the work that's kept, oldest first.
 pub fn Client.list_kept(self) -> List<Kept> {
   @saved.kept.values().sorted_by(work => work.call.id.number)
+}
+
+// Forgets the work that's kept under this number, and returns it.
+pub fn Client.discard(edit self, number: Int) -> Kept {
+  @saved.kept.swap_remove(number) else fail Refusal.not_kept
 }
 
 pub fn Client.crash(take self) -> Disk {

@@ -6,7 +6,10 @@ import ./script
 fn Model.follow(edit self, edit run: World) {
   for entry in run.take_entries() { @observe(entry) }
   for name, device in run.devices {
-    if device.client is :up(running) { @check_screen(name, running.saved.version) }
+    if device.client is :up(running) {
+      @check_screen(name, running.saved.version)
+      @check_kept(name, running.list_kept())
+    }
   }
 }
 

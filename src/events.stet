@@ -10,6 +10,7 @@ pub type Event =
   | redrawn(changes: List<Text>)
   | told(Notice)
   | listed(List<Kept>)
+  | discarded(Kept)
   | decided(Decision)
   | crashed
   | restarted
@@ -27,6 +28,8 @@ pub fn Event.lines(self) -> List<Text> {
     :told(:rejected(call, reason, withdrawn)) => ["REJECTED {describe(call)}: {reason}"]
       + withdrawn.map(dependent => "  withdrawn with it: {describe(dependent)}")
     :listed(all) => if all.is_empty() { ["nothing is kept"] } else { all.flat_map(kept_lines) }
+    :discarded(work) => ["discarded {describe(work.call)}"]
+      + work.dependents.map(dependent => "  discarded with it: {describe(dependent)}")
     :decided(Decision { id, verdict: :accepted(_) }) => ["accepts {id}"]
     :decided(Decision { id, verdict: :rejected(reason) }) => ["rejects {id}: {reason}"]
     :decided(Decision { id, verdict: :withdrawn }) => ["withdraws {id}"]

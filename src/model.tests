@@ -3,6 +3,7 @@
 import ./board { Reason }
 import ./commands { Call, Command, Id }
 import ./events { Entry }
+import ./kept { Kept }
 import ./messages { Decision }
 
 // A project has no parent.
@@ -17,6 +18,7 @@ pub type Model {
   told: Map<Id, Outcome> = Map(),
   screens: Map<Text, List<Text>> = Map(),  // Put together from the changes that were printed.
   seen: Map<Id, List<Text>> = Map(),       // Its user's screen, as each command was given.
+  kept: List<Kept> = [],
 }
 
 pub fn Model.new() -> Model { Model {} }
@@ -129,11 +131,14 @@ pub fn Model.observe(edit self, entry: Entry) {
       @observe_report(entry.node, call, :rejected(reason))
       expect withdrawn == @dependents(call.id)
       for dependent in withdrawn { @told[dependent.id] = :withdrawn }
+      @kept.push(Kept { call, reason, dependents: withdrawn })
     }
     :redrawn(changes) => for change in changes {
       redraw(edit @screens.get_or_insert(entry.node, []), change)
     }
-    :listed(_) | :refused(_, _) | :crashed | :restarted | :went_offline | :came_online => {}
+    :listed(all) => expect all == @kept_by(entry.node)
+    :discarded(work) => expect work == @take_kept(work.call.id)
+    :refused(_, _) | :crashed | :restarted | :went_offline | :came_online => {}
   }
 }
 
@@ -181,6 +186,14 @@ fn Model.dependents(self, rejected: Id) -> List<Call> {
   found
 }
 
+fn Model.kept_by(self, name: Str) -> List<Kept> {
+  @kept.filter(work => work.call.id.author == name).sorted_by(work => work.call.id.number)
+}
+
+fn Model.take_kept(edit self, id: Id) -> Kept {
+  @kept.remove(@kept.find_where(work => work.call.id == id) else panic("{id} wasn't kept"))
+}
+
 fn redraw(edit rows: List<Text>, change: Str) {
   (before, after) = change[2..].cut_text(" -> ")
   if change.starts_with("+") { return rows.push(before) }
@@ -196,6 +209,8 @@ pub fn Model.check_screen(self, name: Str, version: Int) {
   shown: List<Text> = @screens.get(name) else []
   expect shown.sorted() == items.map(item => row(items, item)).sorted()
 }
+
+pub fn Model.check_kept(self, name: Str, kept: [Kept]) { expect kept == @kept_by(name) }
 
 // At the end, every command has been decided, and its user was told the same outcome.
 pub fn Model.check_finished(self) {

@@ -170,6 +170,14 @@ pub fn World.act_on_kept(edit self, name: Str, action: KeptAction) {
 
   match action {
     :list => @record(name, :listed(running.list_kept()))
+    :discard(number) => {
+      work = running.discard(number) catch refusal {
+        @record(name, :refused(action.label(), refusal.message))
+        return
+      }
+
+      @record(name, :discarded(work))
+    }
   }
 }
 

@@ -312,3 +312,16 @@ test "a command that's accepted, refused on the spot or still pending isn't kept
   world.say("bob", "create D")
   expect world.answer("kept") == ["nothing is kept"]
 }
+
+test "a discard forgets a command and those kept with it, for good, and nothing else" {
+  var world = after_clash(["create A", "add A/x", "create B"])
+  expect world.answer("discard 2") == ["refused `discard 2`: nothing is kept under that number"]
+  expect world.answer("discard 1")
+    == ["discarded bob#1 `create A`", "  discarded with it: bob#2 `add A/x`"]
+
+  world.stop("bob")
+  expect world.answer("discard 3") == ["refused `discard 3`: the app isn't running"]
+  world.finish()
+  expect world.answer("discard 1") == ["refused `discard 1`: nothing is kept under that number"]
+  expect world.answer("kept") == ["kept bob#3 `create B`: there's already a project called B"]
+}
