@@ -59,7 +59,7 @@ fn parse_path(word: Str) -> TaskPath? {
 }
 
 // What a user can do with the work that's kept for them.
-pub type KeptAction = list | discard(Number)
+pub type KeptAction = list | discard(Number) | retry(Number)
 
 // A command's place among its user's commands.
 pub type Number = Int where 1 <= it <= 4_294_967_295
@@ -68,6 +68,7 @@ pub fn KeptAction.label(self) -> Text {
   match self {
     :list => "kept"
     :discard(number) => "discard {number}"
+    :retry(number) => "retry {number}"
   }
 }
 
@@ -75,6 +76,7 @@ pub fn parse_kept_action(words: [Str]) -> KeptAction? {
   match words {
     ["kept"] => :list
     ["discard", number] => :discard(try parse_number(number))
+    ["retry", number] => :retry(try parse_number(number))
     else => none
   }
 }
@@ -155,4 +157,28 @@ fn find_task(view: Board, path: TaskPath) -> TaskRef {
   }
 
   fail Reason.no_task
+}
+
+// How a user would put the command now. It fails if something that it names isn't on their screen.
+pub fn describe(command: Command, view: Board) -> Action {
+  match command {
+    :create_project(name) => :create(Name(name))
+    :delete_project(project) => :delete_project(name_of(project, view))
+    :add_task(project, title) =>
+      :add(TaskPath { project: name_of(project, view), title: Name(title) })
+    :assign(task, person) => :assign(path_of(task, view), Name(person))
+    :release(task) => :release(path_of(task, view))
+    :finish(task) => :finish(path_of(task, view))
+    :move(task, project) => :move(path_of(task, view), name_of(project, view))
+    :delete_task(task, _) => :delete_task(path_of(task, view))
+  }
+}
+
+fn name_of(project: Id, view: Board) -> Name {
+  Name(view.projects.get(project) else fail Reason.no_project)
+}
+
+fn path_of(target: TaskRef, view: Board) -> TaskPath {
+  task = view.tasks.get(target.id) else fail Reason.no_task
+  TaskPath { project: name_of(task.project, view), title: Name(task.title) }
 }

@@ -1,13 +1,14 @@
 // A client, which shows its user's commands at once and hears the verdicts later.
 part proofs/client
 
+import ./actions
 import ./board { Board, Reason, is_as_seen, named_task }
 import ./commands { Call, Command, Id, depends_on }
 import ./history {
   answers, count_from, has_failed, is_answer, is_board_after, is_doomed, is_in_order, is_made_by,
   is_safe, is_safe_after, verdict_is_final, was_accepted,
 }
-import ./kept { Kept, Refusal }
+import ./kept { Kept, Outcome, Refusal, StandIns, renew }
 import ./messages { Decision, Patch, Request, is_part_of, news }
 
 // How one of the user's commands ended.
@@ -24,6 +25,7 @@ pub type Disk {
   pub readonly withdrawn: List<Call> = [],
   pub readonly notices: List<Notice> = [],    // These wait here so that a crash can't lose them.
   pub readonly kept: Map<Int, Kept> = Map(),  // The work that was turned down, by number.
+  pub readonly stand_ins: StandIns = Map(),
 
   // These are only for the claims, and take no space.
   pub readonly heard: ProofOnly<List<Decision>> = proof_only([]),  // The decisions that arrived.
@@ -182,14 +184,11 @@ pub fn Client.new(name: Str) -> Client {
 }
 
 // Shows a command's effect and queues it. Fails with the reason if the view doesn't allow it.
-pub fn Client.submit(edit self, command: Command, label: Str) -> Call {
+fn Client.queue(edit self, command: Command, label: Str) -> Call {
   // The view has all that the command names, unless it refuses the command anyway.
   proved require if named_task(command) is some(task) and @view.tasks.has(task.id) {
     @view.projects.has(task.seen_in)
   }
-
-  // The server takes a delete's word for what its user saw.
-  proved require is_as_seen(command, @view)
 
   claim if succeeds {
     @saved.pending == old @saved.pending + [result]
@@ -220,6 +219,18 @@ pub fn Client.submit(edit self, command: Command, label: Str) -> Call {
   @saved.pending.push(call)
   @undecided.edit_value(calls => calls.push(call))
   call
+}
+
+// Queues a command that the user has just typed.
+pub fn Client.submit(edit self, command: Command, label: Str) -> Call {
+  proved require if named_task(command) is some(task) and @view.tasks.has(task.id) {
+    @view.projects.has(task.seen_in)
+  }
+
+  // The server takes a delete's word for what its user saw.
+  proved require is_as_seen(command, @view)
+
+  @queue(command, label)
 }
 
 // Asks about every command that has no verdict. It's safe to send this any number of times.
@@ -418,6 +429,46 @@ pub fn Client.list_kept(self) -> List<Kept> {
 // Forgets the work that's kept under this number, and returns it.
 pub fn Client.discard(edit self, number: Int) -> Kept {
   @saved.kept.swap_remove(number) else fail Refusal.not_kept
+}
+
+// Gives again the commands that are kept under this number, and says what became of them.
+pub fn Client.retry(edit self, number: Int) -> List<Outcome> {
+  work = @saved.kept.swap_remove(number) else fail Refusal.not_kept
+
+  // For each command that stays kept, `held` has the position of the outcome that it's in.
+  var outcomes = List<Outcome>(), held = Map<Id, Int>()
+  for call in [work.call] + work.dependents {
+    if call.command.needs().filter_map(id => held.get(id)).min() is some(at) {
+      :kept(refused) = edit outcomes[at] else panic("only a refused command holds others back")
+      refused.dependents.push(call)
+      held[call.id] = at
+    } else {
+      outcome = @give_again(call)
+      if outcome is :kept(_) { held[call.id] = outcomes.size }
+      outcomes.push(outcome)
+    }
+  }
+
+  for outcome in outcomes {
+    if outcome is :kept(refused) { @saved.kept[refused.call.id.number] = refused }
+  }
+
+  outcomes
+}
+
+fn Client.give_again(edit self, original: Call) -> Outcome {
+  call = {
+    command = renew(original.command, @saved.stand_ins, @view)
+    @queue(command, actions.describe(command, @view).label())
+  } catch reason {
+    return :kept(Kept { call: original, reason, dependents: [] })
+  }
+
+  if call.command is :create_project(_) | :add_task(_, _) {
+    @saved.stand_ins[original.id] = call.id
+  }
+
+  :queued(call, original)
 }
 
 pub fn Client.crash(take self) -> Disk {

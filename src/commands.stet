@@ -49,6 +49,19 @@ pub fn Command.needs_any(self, creations: Set<Id>) -> Bool {
   }
 }
 
+// The creations that the command depends on.
+pub fn Command.needs(self) -> List<Id> {
+  match self {
+    :create_project(_) => []
+    :delete_project(project) | :add_task(project, _) => [project]
+    :assign(task, _) | :release(task) | :finish(task) | :delete_task(task, _) => [
+      task.id,
+      task.seen_in,
+    ]
+    :move(task, project) => [task.id, task.seen_in, project]
+  }
+}
+
 // A command as it's queued and sent. The label is how its user put it, which is kept because the
 // things that it names may be gone by the time that its verdict is explained.
 pub data Call { id: Id, command: Command, label: Text }

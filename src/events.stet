@@ -1,7 +1,7 @@
 // What happens in a run, and how it's worded.
 import ./client { Notice }
-import ./commands { Call }
-import ./kept { Kept }
+import ./commands { Call, Id }
+import ./kept { Kept, Outcome }
 import ./messages { Decision }
 
 pub type Event =
@@ -11,6 +11,7 @@ pub type Event =
   | told(Notice)
   | listed(List<Kept>)
   | discarded(Kept)
+  | retried(Id, List<Outcome>)
   | decided(Decision)
   | crashed
   | restarted
@@ -30,6 +31,7 @@ pub fn Event.lines(self) -> List<Text> {
     :listed(all) => if all.is_empty() { ["nothing is kept"] } else { all.flat_map(kept_lines) }
     :discarded(work) => ["discarded {describe(work.call)}"]
       + work.dependents.map(dependent => "  discarded with it: {describe(dependent)}")
+    :retried(id, outcomes) => ["retries {id}"] + outcomes.flat_map(outcome_lines)
     :decided(Decision { id, verdict: :accepted(_) }) => ["accepts {id}"]
     :decided(Decision { id, verdict: :rejected(reason) }) => ["rejects {id}: {reason}"]
     :decided(Decision { id, verdict: :withdrawn }) => ["withdraws {id}"]
@@ -37,6 +39,13 @@ pub fn Event.lines(self) -> List<Text> {
     :restarted => ["restarts"]
     :went_offline => ["goes offline"]
     :came_online => ["comes online"]
+  }
+}
+
+fn outcome_lines(outcome: Outcome) -> List<Text> {
+  match outcome {
+    :queued(call, original) => ["queued {describe(call)}, in place of {original.id}"]
+    :kept(work) => kept_lines(work)
   }
 }
 

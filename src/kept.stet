@@ -1,6 +1,6 @@
-// The work that a client keeps for its user after a rejection.
-import ./board { Reason }
-import ./commands { Call }
+// The work that a client keeps for its user after a rejection, and what it means when it's retried.
+import ./board { Board, Reason }
+import ./commands { Call, Command, Id, TaskRef }
 
 // A command that was turned down, and the later ones that depend on it, oldest first.
 pub data Kept { call: Call, reason: Reason, dependents: List<Call> }
@@ -8,4 +8,43 @@ pub data Kept { call: Call, reason: Reason, dependents: List<Call> }
 // Why a step that names kept work does nothing.
 pub table Refusal | message: Str {
   not_kept        | "nothing is kept under that number"
+}
+
+// What became of a command that a retry tried.
+pub type Outcome = queued(Call, original: Call) | kept(Kept)
+
+pub fn queued_calls(outcomes: [Outcome]) -> List<Call> {
+  outcomes.filter_map(outcome => if outcome is :queued(call, _) { call } else { none })
+}
+
+// What retries have put in place of the projects and tasks whose creations failed.
+pub type StandIns = Map<Id, Id>
+
+// A stand-in may have been rejected and replaced in its turn. It was on the screen when it took its
+// place, and nothing that's been replaced ever is, so they can't go round in a circle.
+fn latest(id: Id, stand_ins: StandIns) -> Id {
+  var current = id
+  while stand_ins.get(current) is some(next) { current = next }
+  current
+}
+
+// The command that means on this screen what a kept one did when it was given. It goes by ids, and
+// never by names. A delete still says what its user saw when they first gave it.
+pub fn renew(command: Command, stand_ins: StandIns, view: Board) -> Command {
+  match command {
+    :create_project(name) => :create_project(name)
+    :delete_project(project) => :delete_project(latest(project, stand_ins))
+    :add_task(project, title) => :add_task(latest(project, stand_ins), title)
+    :assign(task, person) => :assign(locate(task, stand_ins, view), person)
+    :release(task) => :release(locate(task, stand_ins, view))
+    :finish(task) => :finish(locate(task, stand_ins, view))
+    :move(task, project) => :move(locate(task, stand_ins, view), latest(project, stand_ins))
+    :delete_task(task, seen_done_by) => :delete_task(locate(task, stand_ins, view), seen_done_by)
+  }
+}
+
+fn locate(task: TaskRef, stand_ins: StandIns, view: Board) -> TaskRef {
+  id = latest(task.id, stand_ins)
+  found = view.tasks.get(id) else fail Reason.no_task
+  TaskRef { id, seen_in: found.project }
 }

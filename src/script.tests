@@ -60,7 +60,7 @@ test "a kept command's number is from 1 to 4294967295" {
     == [:act_on_kept("ann", :discard(1)), :act_on_kept("ann", :discard(4294967295))]
 
   number = each("", "0", "4294967296", "99999999999999999999", "-1", "+1", "1.0", "ann#1", "1 2")
-  expect mistake("clients ann\nann: discard {number}") == (2, :bad_kept_action)
+  expect mistake("clients ann\nann: {each("discard", "retry")} {number}") == (2, :bad_kept_action)
 }
 
 test "every line is read and counted, whatever ends it" (lines: List<(LineEnd, Line)>) {

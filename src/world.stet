@@ -3,9 +3,10 @@ import random
 import ./actions { Action, KeptAction }
 import ./board { Board }
 import ./client { Client, Notice, can_hear, is_among }
-import ./commands { Call }
+import ./commands { Call, Id }
 import ./events { Entry, Event }
 import ./history { count_from, is_board_after }
+import ./kept { queued_calls }
 import ./messages { Decision, Patch, Request, is_part_of }
 import ./network { Faults, Message, Network }
 import ./screen
@@ -132,8 +133,7 @@ pub fn World.log(self) -> [Decision] {
   }
 }
 
-// A user gives a command. Only that one is sent, and it doesn't ask for what the client has missed,
-// since the next heartbeat makes up for any loss.
+// A user gives a command.
 pub fn World.act(edit self, name: Str, action: Action) {
   claim @is_set_up_like(old self)
 
@@ -148,15 +148,8 @@ pub fn World.act(edit self, name: Str, action: Action) {
     return
   }
 
-  request = Request { version: none, calls: Frozen.of([call]) }
-  prove is_genuine(:request(name, request), @devices, log_of(@server))
   @record(name, :queued(call))
-
-  // A command that wasn't saved was never shown either, so only the later crash is of interest.
-  if @roll_crash() { return @crash(name) }
-
-  @draw(name)
-  @send_request(name, request)
+  @show_and_send(name, [call])
 }
 
 // A user deals with the work that their client has kept.
@@ -168,17 +161,27 @@ pub fn World.act_on_kept(edit self, name: Str, action: KeptAction) {
     return
   }
 
-  match action {
-    :list => @record(name, :listed(running.list_kept()))
-    :discard(number) => {
-      work = running.discard(number) catch refusal {
-        @record(name, :refused(action.label(), refusal.message))
-        return
-      }
-
-      @record(name, :discarded(work))
-    }
+  event: Event = match action {
+    :list => :listed(running.list_kept())
+    :discard(number) => :discarded(running.discard(number))
+    :retry(number) => :retried(Id { author: name, number }, running.retry(number))
+  } catch refusal {
+    :refused(action.label(), refusal.message)
   }
+
+  calls: List<Call> = if event is :retried(_, outcomes) { queued_calls(outcomes) } else { [] }
+  @record(name, event)
+  if not calls.is_empty() { @show_and_send(name, calls) }
+}
+
+// Follows up the commands that a client has just saved. Only those are sent, and it doesn't ask for
+// what the client has missed, since the next heartbeat makes up for any loss.
+fn World.show_and_send(edit self, name: Str, take calls: List<Call>) {
+  // A command that wasn't saved was never shown either, so only the later crash is of interest.
+  if @roll_crash() { return @crash(name) }
+
+  @draw(name)
+  @send_request(name, Request { version: none, calls: Frozen.of(calls) })
 }
 
 // Crashes a node, which stays down until `restart`.

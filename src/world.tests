@@ -325,3 +325,65 @@ test "a discard forgets a command and those kept with it, for good, and nothing 
   expect world.answer("discard 1") == ["refused `discard 1`: nothing is kept under that number"]
   expect world.answer("kept") == ["kept bob#3 `create B`: there's already a project called B"]
 }
+
+// Bob sees ann give these commands.
+fn World.ann_does(edit self, lines: [Str]) {
+  for line in lines { @say("ann", line) }
+  @settle()
+}
+
+test "a retry queues the commands once, in one message, and redraws after its lines" {
+  var world = after_clash(["create A", "add A/x", "assign A/x to bob"])
+  world.ann_does(["delete A"])
+  sent = world.network.sent
+  expect world.answer("retry 1") == [
+    "retries bob#1",
+    "queued bob#4 `create A`, in place of bob#1",
+    "queued bob#5 `add A/x`, in place of bob#2",
+    "queued bob#6 `assign A/x to bob`, in place of bob#3",
+    "  + A",
+    "  + A/x (assigned to bob)",
+  ]
+
+  expect world.answer("retry 1") == ["refused `retry 1`: nothing is kept under that number"]
+  expect world.network.sent == sent + 1
+  expect screen.rows(world.finish()) == ["A", "A/x (assigned to bob)", "B"]
+}
+
+test "a retry that the screen refuses keeps all of it, and sends nothing" {
+  var world = after_clash(["create A", "add A/x", "assign A/x to bob"])
+  sent = world.network.sent
+  listed = world.answer("kept")
+  expect world.answer("retry 1") == ["retries bob#1"] + listed
+  expect world.answer("kept") == listed and world.network.sent == sent
+}
+
+test "a retry isn't pointed at another project of the same name, and waits for its own" {
+  var world = after_clash(["create A", "create B", "add A/x", "move A/x to B", "delete B/x"])
+  world.ann_does(["delete A"])
+  expect world.answer("retry 1")[3..5] == [
+    "kept bob#4 `move A/x to B`: the project doesn't exist",
+    "queued bob#8 `delete A/x`, in place of bob#5",
+  ]
+
+  // Now both the task and the project are missing.
+  expect world.answer("retry 4")
+    == ["retries bob#4", "kept bob#4 `move A/x to B`: the task doesn't exist"]
+}
+
+test "a client may crash after it saves a retry, and then has all of it, once" {
+  var seen = Set<Bool>()
+  for seed in 0..20 {
+    var world = after_clash(["create A", "add A/x"])
+    world.ann_does(["delete A"])
+    world.rng = random.new(seed)
+    world.at_risk((edit risky) => risky.say("bob", "retry 1"))
+    seen.add(world.view("bob") is none)
+    world.restart("bob")
+    expect world.answer("kept") == ["nothing is kept"]
+    expect screen.rows(world.finish()) == ["A", "A/x (unclaimed)", "B"]
+    expect world.log().count(decision => decision.id.author == "bob") == 4
+  }
+
+  expect seen.size == 2
+}
