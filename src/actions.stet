@@ -59,16 +59,28 @@ fn parse_path(word: Str) -> TaskPath? {
 }
 
 // What a user can do with the work that's kept for them.
-pub type KeptAction = list | discard(Number) | retry(Number)
+pub type KeptAction = list | discard(Number) | retry(Number, Way<Name>)
 
 // A command's place among its user's commands.
 pub type Number = Int where 1 <= it <= 4_294_967_295
+
+// How a retry changes its first command. A user gives the project by name, and a client by id.
+pub type Way<Project> = unchanged | named(Name) | into(Project)
 
 pub fn KeptAction.label(self) -> Text {
   match self {
     :list => "kept"
     :discard(number) => "discard {number}"
-    :retry(number) => "retry {number}"
+    :retry(number, way) => "retry {number}{way_suffix(way)}"
+  }
+}
+
+// The words that follow a retry's number.
+pub fn way_suffix(way: Way<Name>) -> Text {
+  match way {
+    :unchanged => ""
+    :named(name) => " as {name}"
+    :into(project) => " into {project}"
   }
 }
 
@@ -76,7 +88,9 @@ pub fn parse_kept_action(words: [Str]) -> KeptAction? {
   match words {
     ["kept"] => :list
     ["discard", number] => :discard(try parse_number(number))
-    ["retry", number] => :retry(try parse_number(number))
+    ["retry", number] => :retry(try parse_number(number), :unchanged)
+    ["retry", number, "as", name] => :retry(try parse_number(number), :named(try Name.of(name)))
+    ["retry", number, "into", name] => :retry(try parse_number(number), :into(try Name.of(name)))
     else => none
   }
 }
@@ -121,7 +135,7 @@ spec fn is_named(id: Id, action: Action, view: Board) -> Bool {
   }
 }
 
-fn find_project(view: Board, name: Str) -> Id {
+pub fn find_project(view: Board, name: Str) -> Id {
   // It finds the only project of that name, and fails only if there's none.
   claim succeeds == any _, other in view.projects { other == name }
   claim if succeeds {

@@ -1,14 +1,14 @@
 // A client, which shows its user's commands at once and hears the verdicts later.
 part proofs/client
 
-import ./actions
+import ./actions { Name, Way }
 import ./board { Board, Reason, is_as_seen, named_task }
 import ./commands { Call, Command, Id, depends_on }
 import ./history {
   answers, count_from, has_failed, is_answer, is_board_after, is_doomed, is_in_order, is_made_by,
   is_safe, is_safe_after, verdict_is_final, was_accepted,
 }
-import ./kept { Kept, Outcome, Refusal, StandIns, renew }
+import ./kept { Kept, Outcome, Refusal, StandIns, renew, resolve_way }
 import ./messages { Decision, Patch, Request, is_part_of, news }
 
 // How one of the user's commands ended.
@@ -432,23 +432,25 @@ pub fn Client.discard(edit self, number: Int) -> Kept {
 }
 
 // Gives again the commands that are kept under this number, and says what became of them.
-pub fn Client.retry(edit self, number: Int) -> List<Outcome> {
-  work = @saved.kept.swap_remove(number) else fail Refusal.not_kept
+pub fn Client.retry(edit self, number: Int, way: Way<Name>) -> List<Outcome> {
+  work = @saved.kept.get(number) else fail Refusal.not_kept
+  first_way = resolve_way(way, work.call.command, @view)
 
   // For each command that stays kept, `held` has the position of the outcome that it's in.
   var outcomes = List<Outcome>(), held = Map<Id, Int>()
-  for call in [work.call] + work.dependents {
+  for index, call in [work.call] + work.dependents {
     if call.command.needs().filter_map(id => held.get(id)).min() is some(at) {
       :kept(refused) = edit outcomes[at] else panic("only a refused command holds others back")
       refused.dependents.push(call)
       held[call.id] = at
     } else {
-      outcome = @give_again(call)
+      outcome = @give_again(call, if index == 0 { first_way } else { :unchanged })
       if outcome is :kept(_) { held[call.id] = outcomes.size }
       outcomes.push(outcome)
     }
   }
 
+  @saved.kept.swap_remove(number)
   for outcome in outcomes {
     if outcome is :kept(refused) { @saved.kept[refused.call.id.number] = refused }
   }
@@ -456,9 +458,14 @@ pub fn Client.retry(edit self, number: Int) -> List<Outcome> {
   outcomes
 }
 
-fn Client.give_again(edit self, original: Call) -> Outcome {
+fn Client.give_again(edit self, original: Call, way: Way<Id>) -> Outcome {
+  if original.command is :create_project(_) and way is :into(project) {
+    @saved.stand_ins[original.id] = project
+    return :replaced(original, project)
+  }
+
   call = {
-    command = renew(original.command, @saved.stand_ins, @view)
+    command = renew(original.command, way, @saved.stand_ins, @view)
     @queue(command, actions.describe(command, @view).label())
   } catch reason {
     return :kept(Kept { call: original, reason, dependents: [] })

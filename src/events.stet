@@ -1,4 +1,5 @@
 // What happens in a run, and how it's worded.
+import ./actions { Name, Way, way_suffix }
 import ./client { Notice }
 import ./commands { Call, Id }
 import ./kept { Kept, Outcome }
@@ -11,7 +12,7 @@ pub type Event =
   | told(Notice)
   | listed(List<Kept>)
   | discarded(Kept)
-  | retried(Id, List<Outcome>)
+  | retried(Id, Way<Name>, List<Outcome>)
   | decided(Decision)
   | crashed
   | restarted
@@ -31,7 +32,8 @@ pub fn Event.lines(self) -> List<Text> {
     :listed(all) => if all.is_empty() { ["nothing is kept"] } else { all.flat_map(kept_lines) }
     :discarded(work) => ["discarded {describe(work.call)}"]
       + work.dependents.map(dependent => "  discarded with it: {describe(dependent)}")
-    :retried(id, outcomes) => ["retries {id}"] + outcomes.flat_map(outcome_lines)
+    :retried(id, way, outcomes) =>
+      ["retries {id}{way_suffix(way)}"] + outcomes.flat_map(outcome_lines)
     :decided(Decision { id, verdict: :accepted(_) }) => ["accepts {id}"]
     :decided(Decision { id, verdict: :rejected(reason) }) => ["rejects {id}: {reason}"]
     :decided(Decision { id, verdict: :withdrawn }) => ["withdraws {id}"]
@@ -45,6 +47,7 @@ pub fn Event.lines(self) -> List<Text> {
 fn outcome_lines(outcome: Outcome) -> List<Text> {
   match outcome {
     :queued(call, original) => ["queued {describe(call)}, in place of {original.id}"]
+    :replaced(_, _) => []
     :kept(work) => kept_lines(work)
   }
 }

@@ -1,4 +1,5 @@
 // The work that a client keeps for its user after a rejection, and what it means when it's retried.
+import ./actions { Name, Way, find_project }
 import ./board { Board, Reason }
 import ./commands { Call, Command, Id, TaskRef }
 
@@ -8,10 +9,33 @@ pub data Kept { call: Call, reason: Reason, dependents: List<Call> }
 // Why a step that names kept work does nothing.
 pub table Refusal | message: Str {
   not_kept        | "nothing is kept under that number"
+  wrong_way       | "that command can't be retried that way"
+  no_project      | "the project doesn't exist"
+}
+
+table fits(way: Way<Name>, command: Command) -> Bool {
+  :unchanged | _                                     => true
+  :named(_)  | :create_project(_) or :add_task(_, _) => true
+  :into(_)   | :create_project(_) or :add_task(_, _) or :move(_, _) => true
+  _          | _                                     => false
+}
+
+// Checks that the command can be retried that way, and looks up the project on the user's screen.
+pub fn resolve_way(way: Way<Name>, command: Command, view: Board) -> Way<Id> {
+  if not fits(way, command) { fail Refusal.wrong_way }
+
+  match way {
+    :unchanged => :unchanged
+    :named(name) => :named(name)
+    :into(project) => :into(find_project(view, project) catch _ { fail Refusal.no_project })
+  }
 }
 
 // What became of a command that a retry tried.
-pub type Outcome = queued(Call, original: Call) | kept(Kept)
+pub type Outcome =
+  | queued(Call, original: Call)
+  | replaced(original: Call, project: Id)  // A create gave way to a project that's already there.
+  | kept(Kept)
 
 pub fn queued_calls(outcomes: [Outcome]) -> List<Call> {
   outcomes.filter_map(outcome => if outcome is :queued(call, _) { call } else { none })
@@ -30,17 +54,27 @@ fn latest(id: Id, stand_ins: StandIns) -> Id {
 
 // The command that means on this screen what a kept one did when it was given. It goes by ids, and
 // never by names. A delete still says what its user saw when they first gave it.
-pub fn renew(command: Command, stand_ins: StandIns, view: Board) -> Command {
+pub fn renew(command: Command, way: Way<Id>, stand_ins: StandIns, view: Board) -> Command {
   match command {
-    :create_project(name) => :create_project(name)
+    :create_project(name) => :create_project(name_for(way, name))
     :delete_project(project) => :delete_project(latest(project, stand_ins))
-    :add_task(project, title) => :add_task(latest(project, stand_ins), title)
+    :add_task(project, title) =>
+      :add_task(destination(way, project, stand_ins), name_for(way, title))
     :assign(task, person) => :assign(locate(task, stand_ins, view), person)
     :release(task) => :release(locate(task, stand_ins, view))
     :finish(task) => :finish(locate(task, stand_ins, view))
-    :move(task, project) => :move(locate(task, stand_ins, view), latest(project, stand_ins))
+    :move(task, project) =>
+      :move(locate(task, stand_ins, view), destination(way, project, stand_ins))
     :delete_task(task, seen_done_by) => :delete_task(locate(task, stand_ins, view), seen_done_by)
   }
+}
+
+fn name_for(way: Way<Id>, original: Text) -> Text {
+  if way is :named(name) { name } else { original }
+}
+
+fn destination(way: Way<Id>, original: Id, stand_ins: StandIns) -> Id {
+  if way is :into(project) { project } else { latest(original, stand_ins) }
 }
 
 fn locate(task: TaskRef, stand_ins: StandIns, view: Board) -> TaskRef {

@@ -8,6 +8,7 @@ const offline_output: Str = embed "../examples/offline.out"
 const crashes: Str = embed "../examples/crashes.txt"
 const crashes_output: Str = embed "../examples/crashes.out"
 const deletes = embed "../examples/deletes/"
+const retries = embed "../examples/retries/"
 
 fn with_tool(scene: fn()) {
   scenarios.run(main, autostart: false, files: [("story", "clients ann\nann: create A\n")], scene)
@@ -30,6 +31,34 @@ test "someone else's finished task is deleted only by a user who saw it as done"
   with_tool(() => {
     expect run_command("play -", input: delete_example("{name}.txt"))
       == CommandResult { stdout: delete_example("{name}.out") }
+  })
+}
+
+fn retry_example(name: Str) -> Text {
+  (_, bytes) = retries.first_where(file => file.0 == name) else panic("no example {name}")
+  bytes.utf8_lossy()
+}
+
+test "rejected work is kept, and can be retried or discarded" with scenarios {
+  name = each("new-name", "into", "stand-ins", "same-name", "finished", "refusals")
+  with_tool(() => {
+    expect run_command("play -", input: retry_example("{name}.txt"))
+      == CommandResult { stdout: retry_example("{name}.out") }
+  })
+}
+
+test "a bad number or name in a step on kept work makes a bad script" with scenarios {
+  (input, line) = each(
+    ("clients ann bob\nbob: kept\nbob: retry 4294967295 as P\nbob: discard 0\n", 4),
+    ("clients ann bob\nbob: retry 1 into P\nbob: retry 1 as P/T\n", 3),
+    ("clients ann bob\nbob: retry 1 into P/T\n", 2),
+    ("clients ann bob\nbob: retry 1 as P into Q\n", 2),
+  )
+
+  with_tool(() => {
+    refused = run_command("play -", input: input)
+    expect refused.exit_code == 2 and refused.stdout == ""
+    expect refused.stderr.starts_with("verdicts: line {line}: expected kept, ")
   })
 }
 

@@ -138,7 +138,7 @@ pub fn Model.observe(edit self, entry: Entry) {
     }
     :listed(all) => expect all == @kept_by(entry.node)
     :discarded(work) => expect work == @take_kept(work.call.id)
-    :retried(_, _) => panic("the model has no retries yet")
+    :retried(_, _, _) => panic("the model has no retries yet")
     :refused(_, _) | :crashed | :restarted | :went_offline | :came_online => {}
   }
 }

@@ -21,7 +21,7 @@ pub table Problem | message: LogLine {
   repeated_client | "a client is listed twice"
   unknown_client  | "that isn't one of the clients"
   bad_action      | "expected create P, add P/T, assign P/T to CLIENT, release P/T, finish P/T, move P/T to P, delete P or delete P/T"
-  bad_kept_action | "expected kept, discard N or retry N, where N is from 1 to 4294967295"
+  bad_kept_action | "expected kept, discard N, retry N, retry N as NAME or retry N into P, where N is from 1 to 4294967295"
   bad_wait        | "expected a number of milliseconds, from 0 to 4294967295"
   bad_step        | "expected CLIENT: COMMAND, offline CLIENT, online CLIENT, crash NODE, restart NODE, wait MS or settle"
 }

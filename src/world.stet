@@ -164,12 +164,12 @@ pub fn World.act_on_kept(edit self, name: Str, action: KeptAction) {
   event: Event = match action {
     :list => :listed(running.list_kept())
     :discard(number) => :discarded(running.discard(number))
-    :retry(number) => :retried(Id { author: name, number }, running.retry(number))
+    :retry(number, way) => :retried(Id { author: name, number }, way, running.retry(number, way))
   } catch refusal {
     :refused(action.label(), refusal.message)
   }
 
-  calls: List<Call> = if event is :retried(_, outcomes) { queued_calls(outcomes) } else { [] }
+  calls: List<Call> = if event is :retried(_, _, outcomes) { queued_calls(outcomes) } else { [] }
   @record(name, event)
   if not calls.is_empty() { @show_and_send(name, calls) }
 }

@@ -387,3 +387,27 @@ test "a client may crash after it saves a retry, and then has all of it, once" {
 
   expect seen.size == 2
 }
+
+test "a new name that the screen refuses gives a new reason, and is forgotten" {
+  var world = after_clash(["create A"])
+  expect world.answer("retry 1 as B")
+    == ["retries bob#1 as B", "kept bob#1 `create A`: there's already a project called B"]
+  expect world.answer("kept") == ["kept bob#1 `create A`: there's already a project called B"]
+  expect world.answer("retry 1")
+    == ["retries bob#1", "kept bob#1 `create A`: there's already a project called A"]
+}
+
+test "a project that took another's place may be rejected and replaced in its turn" {
+  var world = after_clash(["create A", "create B", "add A/x", "move A/x to B"])
+  world.say("bob", "retry 1 as Home")
+  world.say("ann", "create C")
+  world.say("bob", "create C")
+  sent = world.network.sent
+  expect world.answer("retry 2 into C") == ["retries bob#2 into C"]
+  expect world.network.sent == sent
+
+  world.settle()
+  expect world.answer("retry 4")[1] == "kept bob#4 `move A/x to B`: the project doesn't exist"
+  world.say("bob", "retry 7 into A")
+  expect world.answer("retry 4")[1] == "queued bob#8 `move Home/x to A`, in place of bob#4"
+}
