@@ -3,8 +3,17 @@ import ./model { Model }
 import ./network { Faults }
 import ./script
 
+// A step on kept work has to be followed before any more time passes, as it's judged by its
+// client's version.
 fn Model.follow(edit self, edit run: World) {
-  for entry in run.take_entries() { @observe(entry) }
+  for entry in run.take_entries() {
+    @observe(entry, match run.devices.get(entry.node)?.client {
+      some(:up(running)) => running.saved.version
+      some(:down(disk)) => disk.version
+      none => run.log().size
+    })
+  }
+
   for name, device in run.devices {
     if device.client is :up(running) {
       @check_screen(name, running.saved.version)
@@ -79,6 +88,61 @@ test "any race to finish and delete one task agrees with the model" (
   }
 
   model.follow_to_the_end(edit run)
+}
+
+// What bob may do in a turn. `#` is the number of something that's kept, and `_` is a project.
+table Recovery | steps: Str {
+  build        | "bob: create _\nbob: add _/T\nbob: assign _/T to bob\nbob: add _/U\nbob: finish _/T"
+  clash        | "ann: create _\nbob: create _\nbob: add _/T\nbob: move P/U to _\nbob: delete _/U"
+  cross        | "bob: move A/T to _\nbob: assign _/T to bob\nbob: release _/T"
+  clear        | "bob: delete _/T\nbob: delete _/U\nbob: delete _"
+  ann_adds     | "ann: create _\nann: add _/T\nann: add P/U"
+  ann_finishes | "ann: assign P/U to ann\nann: finish P/U"
+  ann_clears   | "ann: delete _/T\nann: delete _"
+  retry        | "bob: retry #"
+  rename       | "bob: retry # as _"
+  merge        | "bob: retry # into _"
+  discard      | "bob: kept\nbob: discard #"
+  drop_out     | "offline bob"
+  come_back    | "online bob\nsettle"
+  crash        | "crash bob\nbob: retry #\nrestart bob"
+}
+
+// A crowd seldom builds much on a project that's rejected, so its retries are mostly of one
+// command.
+test "any retries of work that's built on clashing names agree with the model" (
+  turns: List<(Recovery, u8, u8)>,
+  faults: Faults,
+  seed: Int,
+) {
+  set_time_limit(120s)
+  var run = World(["ann", "bob"], faults, seed), model = Model()
+  model.play(edit run, "ann: create P\nann: add P/U\nsettle\noffline bob\nann: create A")
+  model.play(edit run, "ann: create B\nbob: create A\nbob: create B\nbob: add A/T")
+  model.play(
+    edit run,
+    "bob: move P/U to A\nbob: move A/T to B\nbob: delete A/U\nonline bob\nsettle",
+  )
+  for (turn, choice, pause) in turns {
+    numbers = model.kept_by("bob").map(work => work.call.id.number) + [Int(choice) + 1]
+    steps = turn.steps.replace("#", "{numbers[Int(choice / 4) % numbers.size]}")
+    model.play(edit run, "{steps.replace("_", ["A", "B", "C", "P"][choice % 4])}\nwait {pause}")
+  }
+
+  model.follow_to_the_end(edit run)
+}
+
+// Takes the steps with no time between them.
+fn Model.play(edit self, edit run: World, steps: Str) {
+  for step in script.parse("clients ann bob\n{steps}").steps {
+    match step {
+      :act(name, action) => run.act(name, action)
+      :act_on_kept(name, action) => run.act_on_kept(name, action)
+      else => step.perform(edit run)
+    }
+
+    @follow(edit run)
+  }
 }
 
 test "long runs agree with the model" {

@@ -1,7 +1,8 @@
 // A slow, plain model of the rules in NOTES.md, which follows a run by its events. It calls none of
 // the program's rules, and has no queues, messages or crashes of its own.
+import ./actions { Name, Way }
 import ./board { Reason }
-import ./commands { Call, Command, Id }
+import ./commands { Call, Command, Id, TaskRef }
 import ./events { Entry }
 import ./kept { Kept }
 import ./messages { Decision }
@@ -17,8 +18,9 @@ pub type Model {
   decided: Map<Id, Outcome> = Map(),
   told: Map<Id, Outcome> = Map(),
   screens: Map<Text, List<Text>> = Map(),  // Put together from the changes that were printed.
-  seen: Map<Id, List<Text>> = Map(),       // Its user's screen, as each command was given.
+  seen: Map<Id, Text> = Map(),  // The row of each command's task, as the command was first given.
   kept: List<Kept> = [],
+  meant: Map<Id, List<Id>> = Map(),  // Each command's needed ids, as retries have replaced them.
 }
 
 pub fn Model.new() -> Model { Model {} }
@@ -62,8 +64,8 @@ fn Model.objection(self, items: [Item], call: Call) -> Reason? {
       }
 
       if task.is_done {
-        may_delete = call.label.strip_prefix("delete ") is some(path)
-          and (holder == call.id.author or @seen[call.id].has("{path} (done by {holder})"))
+        may_delete = call.label.starts_with("delete ")
+          and (holder == call.id.author or @seen[call.id].ends_with("(done by {holder})"))
         return if may_delete { none } else { :finished_by(holder) }
       }
 
@@ -119,17 +121,20 @@ fn Model.pending(self, name: Str) -> List<Call> {
   @calls.filter(call => call.id.author == name and not @told.has(call.id))
 }
 
-pub fn Model.observe(edit self, entry: Entry) {
+// `version` is the one that the entry's client had at the time. Only steps on kept work use it.
+pub fn Model.observe(edit self, entry: Entry, version: Int) {
   match entry.event {
     :queued(call) => {
-      @calls.push(call)
-      @seen[call.id] = @screens.get(entry.node) else []
+      rows: List<Text> = @screens.get(entry.node) else []
+      path = call.label.words().list()[1]
+      @seen[call.id] = rows.first_where(row => row.starts_with("{path} (")) else ""
+      @add_call(call)
     }
     :decided(decision) => @observe_decision(decision)
     :told(:confirmed(call)) => @observe_report(entry.node, call, :accepted)
     :told(:rejected(call, reason, withdrawn)) => {
       @observe_report(entry.node, call, :rejected(reason))
-      expect withdrawn == @dependents(call.id)
+      expect withdrawn == built_on(call.id, @pending(entry.node))
       for dependent in withdrawn { @told[dependent.id] = :withdrawn }
       @kept.push(Kept { call, reason, dependents: withdrawn })
     }
@@ -138,9 +143,20 @@ pub fn Model.observe(edit self, entry: Entry) {
     }
     :listed(all) => expect all == @kept_by(entry.node)
     :discarded(work) => expect work == @take_kept(work.call.id)
-    :retried(_, _, _) => panic("the model has no retries yet")
-    :refused(_, _) | :crashed | :restarted | :went_offline | :came_online => {}
+    :retried(id, way, _) => {
+      expect @refusal(id, way, version) is none
+      expect entry.event.lines()[1..] == @retry(id, way, version)
+    }
+    :refused(label, reason) => if reason != "the app isn't running" {
+      @observe_refusal(entry.node, label, reason, version)
+    }
+    :crashed | :restarted | :went_offline | :came_online => {}
   }
+}
+
+fn Model.add_call(edit self, call: Call) {
+  @calls.push(call)
+  @meant[call.id] = needed_ids(call.command)
 }
 
 // A decision has to be for its author's oldest undecided command, and has to be the right one.
@@ -176,9 +192,9 @@ fn Model.observe_report(edit self, name: Str, call: Call, outcome: Outcome) {
   @told[call.id] = outcome
 }
 
-fn Model.dependents(self, rejected: Id) -> List<Call> {
+fn built_on(rejected: Id, calls: [Call]) -> List<Call> {
   var found = List<Call>()
-  for call in @pending(rejected.author) {
+  for call in calls {
     if named_ids(call.command).any(id => id == rejected or found.any(other => other.id == id)) {
       found.push(call)
     }
@@ -187,12 +203,120 @@ fn Model.dependents(self, rejected: Id) -> List<Call> {
   found
 }
 
-fn Model.kept_by(self, name: Str) -> List<Kept> {
+pub fn Model.kept_by(self, name: Str) -> List<Kept> {
   @kept.filter(work => work.call.id.author == name).sorted_by(work => work.call.id.number)
 }
 
 fn Model.take_kept(edit self, id: Id) -> Kept {
   @kept.remove(@kept.find_where(work => work.call.id == id) else panic("{id} wasn't kept"))
+}
+
+fn Model.observe_refusal(self, author: Str, label: Str, reason: Str, version: Int) {
+  (number, way): (Int, Way<Name>) = match actions.parse_kept_action(label.words().list()) {
+    some(:discard(number)) => (number, :unchanged)
+    some(:retry(number, way)) => (number, way)
+    else => return
+  }
+
+  expect @refusal(Id { author, number }, way, version) == reason
+}
+
+fn Model.refusal(self, id: Id, way: Way<Name>, version: Int) -> Text? {
+  work =
+    @kept.first_where(work => work.call.id == id) else return "nothing is kept under that number"
+  verb = work.call.label.words().list()[0]
+  if (way is :named(_) and verb == "move")
+      or (way is not :unchanged and not ["create", "add", "move"].has(verb)) {
+    return "that command can't be retried that way"
+  }
+
+  if way is :into(name) and project_called(@view(id.author, version), name) is none {
+    return "the project doesn't exist"
+  }
+
+  none
+}
+
+fn project_called(items: [Item], name: Str) -> Id? {
+  items.first_where(item => item.parent is none and item.name == name)?.id
+}
+
+// Carries out a retry, and returns the lines that say what became of its commands.
+fn Model.retry(edit self, id: Id, way: Way<Name>, version: Int) -> List<Text> {
+  work = @take_kept(id)
+  var waiting = [work.call] + work.dependents, lines = List<Text>()
+  while not waiting.is_empty() {
+    original = waiting.remove(0)
+    items = @view(id.author, version)
+    var ids = copy @meant[original.id]
+    if original.id == id and way is :into(name) {
+      project = project_called(items, name) else panic("no project {name}")
+      if ids.pop() is none {
+        @put_in_place(id, project)
+        continue
+      }
+
+      ids.push(project)
+    }
+
+    new_name: Text? = if original.id == id and way is :named(name) { name } else { none }
+    number = @calls.count(call => call.id.author == id.author) + 1
+    command = pointed_at(original.command, ids, new_name, items)
+    var call = Call { id: Id { author: id.author, number }, command, label: original.label }
+    @seen[call.id] = @seen[original.id]
+    if @objection(items, call) is some(reason) {
+      dependents = built_on(original.id, waiting)
+      waiting.retain(other => not dependents.has(other))
+      @kept.push(Kept { call: original, reason, dependents })
+      lines.push("kept {original.id} `{original.label}`: {reason}")
+      for other in dependents { lines.push("  kept with it: {other.id} `{other.label}`") }
+    } else {
+      call.label = wording(command, items)
+      @add_call(call)
+      @put_in_place(original.id, call.id)
+      lines.push("queued {call.id} `{call.label}`, in place of {original.id}")
+    }
+  }
+
+  lines
+}
+
+fn Model.put_in_place(edit self, replaced: Id, stand_in: Id) {
+  for _, edit ids in @meant {
+    ids = ids.map(id => if id == replaced { stand_in } else { id })
+  }
+}
+
+// The same kind of command, with these as its needed ids.
+fn pointed_at(command: Command, ids: [Id], new_name: Text?, items: [Item]) -> Command {
+  match command {
+    :create_project(name) => :create_project(new_name else name)
+    :delete_project(_) => :delete_project(ids[0])
+    :add_task(_, title) => :add_task(ids[0], new_name else title)
+    :assign(_, person) => :assign(seen_now(items, ids[0]), person)
+    :release(_) => :release(seen_now(items, ids[0]))
+    :finish(_) => :finish(seen_now(items, ids[0]))
+    :move(_, _) => :move(seen_now(items, ids[0]), ids[1])
+    :delete_task(_, seen_done_by) => :delete_task(seen_now(items, ids[0]), seen_done_by)
+  }
+}
+
+// A task that isn't there has no project, but its command is refused before that matters.
+fn seen_now(items: [Item], id: Id) -> TaskRef {
+  TaskRef { id, seen_in: items.first_where(item => item.id == id)?.parent else id }
+}
+
+fn wording(command: Command, items: [Item]) -> Text {
+  names = needed_ids(command).map(id => Text(row(items, item_with(items, id)).cut(' ').0))
+  match command {
+    :create_project(name) => "create {name}"
+    :delete_project(_) | :delete_task(_, _) => "delete {names[0]}"
+    :add_task(_, title) => "add {names[0]}/{title}"
+    :assign(_, person) => "assign {names[0]} to {person}"
+    :release(_) => "release {names[0]}"
+    :finish(_) => "finish {names[0]}"
+    :move(_, _) => "move {names[0]} to {names[1]}"
+  }
 }
 
 fn redraw(edit rows: List<Text>, change: Str) {
@@ -204,9 +328,14 @@ fn redraw(edit rows: List<Text>, change: Str) {
 }
 
 // A screen has to show the server's list at that version, with the pending commands replayed on it.
-pub fn Model.check_screen(self, name: Str, version: Int) {
+fn Model.view(self, name: Str, version: Int) -> List<Item> {
   var items = @states[version]
   for call in @pending(name) { @carry_out(edit items, call) }
+  items
+}
+
+pub fn Model.check_screen(self, name: Str, version: Int) {
+  items = @view(name, version)
   shown: List<Text> = @screens.get(name) else []
   expect shown.sorted() == items.map(item => row(items, item)).sorted()
 }
