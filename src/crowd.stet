@@ -1,21 +1,27 @@
 // Made-up users. They choose from only a few names, so that they often get in each other's way.
 import random
-import ./actions { Action, Name, TaskPath }
+import ./actions { Action, KeptAction, Name, Number, TaskPath, Way }
 import ./board { Board }
 import ./commands { Id }
+import ./kept { Kept, fits }
+import ./network { Percent }
 import ./world { World }
 
 const people: List<Name> = ["ann", "bob", "cy", "dee", "eve", "finn", "gus", "hal"]
 const projects: List<Name> = ["Launch", "Website", "Office", "Hiring"]
 const titles: List<Name> = ["Docs", "Logo", "Budget"]
 
-pub type Crowd { pub readonly names: List<Name>, rng: random.Rng }
+pub type Crowd {
+  pub readonly names: List<Name>,
+  retries: Percent,  // The chance that a user who has kept work spends their step on it.
+  rng: random.Rng,
+}
 
-pub fn Crowd.new(size: Size, seed: Int) -> Crowd {
+pub fn Crowd.new(size: Size, seed: Int, retries: Percent = 0) -> Crowd {
   require size > 0
 
   names = List.filled_by(size, index => people.get(index) else Name("user{index + 1}"))
-  Crowd { names, rng: random.stream(seed, 2) }  // The world uses streams 0 and 1.
+  Crowd { names, retries, rng: random.stream(seed, 2) }  // The world uses streams 0 and 1.
 }
 
 // After a pause, someone gives a command. Now and then they first lose or regain their connection.
@@ -25,9 +31,32 @@ pub fn Crowd.step(edit self, edit run: World) {
   is_online = run.devices[name].is_online
   if @rng.chance(if is_online { 0.1 } else { 0.25 }) { run.set_online(name, not is_online) }
 
-  view = run.view(name) else return
-  action = @choose(name, view)
-  run.act(name, action)
+  :up(running) = run.devices[name].client else return
+
+  // Without retries no number is drawn here, so a seed's run doesn't depend on what's kept.
+  if @retries > 0 and not running.saved.kept.is_empty() and @rng.below(100) < @retries {
+    action = @choose_for_kept(running.saved.kept, running.view)
+    run.act_on_kept(name, action)
+  } else {
+    action = @choose(name, running.view)
+    run.act(name, action)
+  }
+}
+
+// Chooses some kept work, and either discards it or retries it in a way that fits it.
+fn Crowd.choose_for_kept(edit self, all: Map<Int, Kept>, view: Board) -> KeptAction {
+  call = all.value_at(@rng.below(all.size)).call
+  number = Number(call.id.number)
+  if @rng.chance(0.2) { return :discard(number) }
+
+  var ways: List<Way<Name>> = [
+    :unchanged,
+    :named(pick(edit @rng, if call.command is :create_project(_) { projects } else { titles })),
+  ]
+
+  if @rng.choice(view.projects.values()) is some(project) { ways.push(:into(Name(project))) }
+  ways.retain(way => fits(way, call.command))
+  :retry(number, ways[@rng.below(ways.size)])
 }
 
 // Chooses an action that the user's screen allows, unless several tries find none.

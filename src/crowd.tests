@@ -36,12 +36,16 @@ type Burst = Int where 1 <= it <= 6
 test "any mix of faults and moves agrees with the model" (
   moves: List<Move>,
   faults: Faults,
+  retries: Percent,
   seed: Int,
 ) {
-  var users = Crowd(3, seed), run = World(users.names, faults, seed), model = Model()
+  var users = Crowd(3, seed, retries), run = World(users.names, faults, seed), model = Model()
   for move in moves {
     match move {
-      :commands(count) => for _ in 0..count { users.step(edit run) }
+      :commands(count) => for _ in 0..count {
+        users.step(edit run)
+        model.follow(edit run)
+      }
       :deliver_one => _ = run.step(run.now + 1000)
       :crash(who) => run.stop(who.name)
       :restart(who) => run.restart(who.name)
@@ -154,7 +158,7 @@ test "long runs agree with the model" {
     Faults { loss: 50, duplicates: 30, jitter: 30, crashes: 15 },
   )
 
-  var users = Crowd(4, seed), run = World(users.names, faults, seed), model = Model()
+  var users = Crowd(4, seed, each(0, 30)), run = World(users.names, faults, seed), model = Model()
   for _ in 0..400 {
     users.step(edit run)
     model.follow(edit run)

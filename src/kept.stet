@@ -13,7 +13,7 @@ pub table Refusal | message: Str {
   no_project      | "the project doesn't exist"
 }
 
-table fits(way: Way<Name>, command: Command) -> Bool {
+pub table fits(way: Way<Name>, command: Command) -> Bool {
   :unchanged | _                                     => true
   :named(_)  | :create_project(_) or :add_task(_, _) => true
   :into(_)   | :create_project(_) or :add_task(_, _) or :move(_, _) => true

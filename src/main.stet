@@ -26,11 +26,14 @@ type Mode =
 data Workload {
   clients: ClientCount = 3,  // how many users there are
   steps: u32 = 30,           // how many times one of them tries a command
+  retries: Percent = 0,      // how often one who has kept work retries or discards some instead
 }
 
 type ClientCount = u16 where it > 0
 
-Workload is cli.Cli { clients as "--clients N", steps as "--steps N" }
+Workload is cli.Cli {
+  clients as "--clients N", steps as "--steps N", retries as "--retries PERCENT"
+}
 
 const rough_conditions = Faults { loss: 20, duplicates: 10, jitter: 80, crashes: 2 }
 
@@ -82,7 +85,7 @@ fn play(path: Path?, options: Options) -> u8 {
 }
 
 fn play_random(workload: Workload, options: Options) -> u8 {
-  var users = Crowd(workload.clients, options.seed)
+  var users = Crowd(workload.clients, options.seed, workload.retries)
   start = World(users.names, options.faults(rough_conditions), options.seed)
   print_run(start, workload.steps, (edit run, _) => users.step(edit run))
 }

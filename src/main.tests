@@ -75,6 +75,26 @@ test "a random run depends on its seed and options, and on nothing else" with sc
   })
 }
 
+test "made-up users retry and discard in every form, only if they're asked to" with scenarios {
+  with_tool(() => {
+    lines = run_command("random --steps 1000 --retries 50").stdout.lines().map(line => Text(line))
+    forms = lines.filter_map(line => match line.words().list()[..] {
+      [_, _, "retries", _] => "plain"
+      [_, _, "retries", _, way, _] => Text(way)
+      [_, _, "discarded", _, _, _, ..] => "discard"
+      else => none
+    })
+
+    expect Set.of(forms) == Set.of<Text>(["plain", "as", "into", "discard"])
+    expect not lines.any(line => line.contains("refused `retry") or line.contains("refused `disc"))
+
+    plain = run_command("random --steps 1000").stdout
+    expect not (plain.contains("retries") or plain.contains("discard") or plain.contains("kept"))
+    expect run_command("random --retries 100").exit_code == 2
+    expect run_command("play story --retries 1").exit_code == 2
+  })
+}
+
 test "a name that isn't on the screen is refused, and the run goes on" with scenarios {
   with_tool(() => {
     result = run_command("play -", input: "clients ann\nann: add A/B")
@@ -194,7 +214,10 @@ test "a reader that goes away ends the tool with 141" with scenarios {
 test "each option changes a run, and has the default that README.md gives" with scenarios {
   (mode, defaults) = each(
     ("play -", "--loss 0 --duplicates 0 --jitter 0 --crashes 0"),
-    ("random", "--loss 20 --duplicates 10 --jitter 80 --crashes 2 --clients 3 --steps 30"),
+    (
+      "random",
+      "--loss 20 --duplicates 10 --jitter 80 --crashes 2 --clients 3 --steps 30 --retries 0",
+    ),
   )
 
   with_tool(() => {

@@ -120,12 +120,6 @@ fn World.record(edit self, node: Str, take event: Event) {
   @entries.push(Entry { time: @now, node, event })
 }
 
-// What a user sees, or none if their client is down.
-pub fn World.view(self, name: Str) -> read Board? {
-  :up(running) = @devices[name].client else return none
-  running.view
-}
-
 pub fn World.log(self) -> [Decision] {
   match @server {
     :up(running) => running.log

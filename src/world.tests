@@ -378,7 +378,7 @@ test "a client may crash after it saves a retry, and then has all of it, once" {
     world.ann_does(["delete A"])
     world.rng = random.new(seed)
     world.at_risk((edit risky) => risky.say("bob", "retry 1"))
-    seen.add(world.view("bob") is none)
+    seen.add(world.devices["bob"].client is :down(_))
     world.restart("bob")
     expect world.answer("kept") == ["nothing is kept"]
     expect screen.rows(world.finish()) == ["A", "A/x (unclaimed)", "B"]
