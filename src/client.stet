@@ -8,7 +8,7 @@ import ./history {
   answers, count_from, has_failed, is_answer, is_board_after, is_doomed, is_in_order, is_made_by,
   is_safe, is_safe_after, verdict_is_final, was_accepted,
 }
-import ./kept { Kept, Outcome, Refusal, StandIns, renew, resolve_way }
+import ./kept { Kept, Outcome, Refusal, StandIns, queued_in, renew, resolve_way }
 import ./messages { Decision, Patch, Request, is_part_of, news }
 
 // How one of the user's commands ended.
@@ -433,12 +433,19 @@ pub fn Client.discard(edit self, number: Int) -> Kept {
 
 // Gives again the commands that are kept under this number, and says what became of them.
 pub fn Client.retry(edit self, number: Int, way: Way<Name>) -> List<Outcome> {
+  claim if fails { identical(self, old self) }
+  claim if succeeds { @saved.given == old @saved.given + queued_in(result) }
+  claim @saved.shown == old @saved.shown and @saved.heard == old @saved.heard
+  claim @saved.name == old @saved.name
+
   work = @saved.kept.get(number) else fail Refusal.not_kept
   first_way = resolve_way(way, work.call.command, @view)
 
   // For each command that stays kept, `held` has the position of the outcome that it's in.
   var outcomes = List<Outcome>(), held = Map<Id, Int>()
   for index, call in [work.call] + work.dependents {
+    invariant @saved.given == old @saved.given + queued_in(outcomes)
+
     if call.command.needs().filter_map(id => held.get(id)).min() is some(at) {
       :kept(refused) = edit outcomes[at] else panic("only a refused command holds others back")
       refused.dependents.push(call)
@@ -459,6 +466,8 @@ pub fn Client.retry(edit self, number: Int, way: Way<Name>) -> List<Outcome> {
 }
 
 fn Client.give_again(edit self, original: Call, way: Way<Id>) -> Outcome {
+  claim @saved.given == old @saved.given + queued_in([result])
+
   if original.command is :create_project(_) and way is :into(project) {
     @saved.stand_ins[original.id] = project
     return :replaced(original, project)

@@ -37,7 +37,13 @@ pub type Outcome =
   | replaced(original: Call, project: Id)  // A create gave way to a project that's already there.
   | kept(Kept)
 
+pub spec fn queued_in(outcomes: [Outcome]) -> [Call] {
+  outcomes.flat_map(outcome => if outcome is :queued(call, _) { [call] } else { [] })
+}
+
 pub fn queued_calls(outcomes: [Outcome]) -> List<Call> {
+  claim result == queued_in(outcomes)
+
   outcomes.filter_map(outcome => if outcome is :queued(call, _) { call } else { none })
 }
 

@@ -171,6 +171,11 @@ pub fn World.act_on_kept(edit self, name: Str, action: KeptAction) {
 // Follows up the commands that a client has just saved. Only those are sent, and it doesn't ask for
 // what the client has missed, since the next heartbeat makes up for any loss.
 fn World.show_and_send(edit self, name: Str, take calls: List<Call>) {
+  proved require @devices.get(name) is some(device)
+    and every call in calls { is_among(call, saved_by(device).given) }
+
+  claim @is_set_up_like(old self)
+
   // A command that wasn't saved was never shown either, so only the later crash is of interest.
   if @roll_crash() { return @crash(name) }
 
