@@ -8,7 +8,10 @@ import ./history {
   answers, count_from, has_failed, is_answer, is_board_after, is_doomed, is_in_order, is_made_by,
   is_safe, is_safe_after, verdict_is_final, was_accepted,
 }
-import ./kept { Kept, Outcome, Refusal, StandIns, queued_in, renew, resolve_way }
+import ./kept {
+  Kept, Outcome, Refusal, StandIns, queued_in, renew, resolve_way, times_in, times_kept, times_left,
+  used_in,
+}
 import ./messages { Decision, Patch, Request, is_part_of, news }
 
 // How one of the user's commands ended.
@@ -29,8 +32,10 @@ pub type Disk {
 
   // These are only for the claims, and take no space.
   pub readonly heard: ProofOnly<List<Decision>> = proof_only([]),  // The decisions that arrived.
-  pub readonly given: ProofOnly<List<Call>> = proof_only([]),      // Every command that was queued.
-  pub readonly shown: ProofOnly<List<Notice>> = proof_only([]),    // The notices that were taken.
+  pub readonly given: ProofOnly<List<Call>> = proof_only([]),  // Every command that was queued.
+  pub readonly shown: ProofOnly<List<Notice>> = proof_only([]),  // The notices that were taken.
+  pub readonly retried: ProofOnly<List<Call>> = proof_only([]),  // Those queued again or replaced.
+  pub readonly discarded: ProofOnly<List<Call>> = proof_only([]),
 }
   claim @version == @heard.size
   claim is_board_after(@confirmed, @heard) and is_made_by(@confirmed, @heard)
@@ -65,6 +70,18 @@ pub type Disk {
 
   claim every notice in @shown { is_true(notice, @heard, @withdrawn) }
   claim every notice in @notices { is_true(notice, @heard, @withdrawn) }
+
+  // Each command that was rejected or withdrawn is kept, or has been retried or discarded.
+  claim every call: Call {
+    times_kept(call, @kept) + @retried.count_of(call) + @discarded.count_of(call)
+      == times_failed(call, @shown) + times_failed(call, @notices)
+  }
+
+  claim every number, work in @kept { work.call.id.number == number }
+
+spec fn times_failed(call: Call, notices: [Notice]) -> Int {
+  notices.sum(notice => if notice is :rejected(_, _, _) { mentions(notice, call) } else { 0 })
+}
 
 spec fn times_reported(call: Call, notices: [Notice]) -> Int {
   notices.sum(notice => mentions(notice, call))
@@ -333,6 +350,8 @@ fn Disk.learn(edit self, decision: Decision) {
       merge(edit @withdrawn, dependents)
       proof still_cut_off(dependents, @heard, @withdrawn, @heard)
       proof still_cut_off(old @withdrawn, old @heard, @withdrawn, @heard)
+      proof kept_at_most_once(old self)
+      proof number_is_free(call, @kept, @given)
       @kept[call.id.number] = Kept { call, reason, dependents }
       @notices.push(:rejected(call, reason, dependents))
     }
@@ -428,7 +447,20 @@ pub fn Client.list_kept(self) -> List<Kept> {
 
 // Forgets the work that's kept under this number, and returns it.
 pub fn Client.discard(edit self, number: Int) -> Kept {
-  @saved.kept.swap_remove(number) else fail Refusal.not_kept
+  claim succeeds == (old @saved.kept).has(number)
+  claim if fails { identical(self, old self) }
+  claim if succeeds {
+    result == (old @saved.kept)[number]
+      and @saved.discarded == old @saved.discarded + [result.call] + result.dependents
+  }
+
+  claim every other: Int {
+    @saved.kept.get(other) == if other == number { none } else { (old @saved.kept).get(other) }
+  }
+
+  work = @saved.kept.swap_remove(number) else fail Refusal.not_kept
+  @saved.discarded = proof_only(@saved.discarded + [work.call] + work.dependents)
+  work
 }
 
 // Gives again the commands that are kept under this number, and says what became of them.
@@ -438,12 +470,28 @@ pub fn Client.retry(edit self, number: Int, way: Way<Name>) -> List<Outcome> {
   claim @saved.shown == old @saved.shown and @saved.heard == old @saved.heard
   claim @saved.name == old @saved.name
 
+  // Each of the commands is either used up or still kept, and nothing else is used up.
+  claim if succeeds {
+    @saved.retried == old @saved.retried + used_in(result)
+      and (old @saved.kept).get(number) is some(before)
+      and every call: Call {
+        used_in(result).count_of(call) + times_left(call, result) == times_in(before, call)
+      }
+  }
+
+  claim @saved.discarded == old @saved.discarded
+
   work = @saved.kept.get(number) else fail Refusal.not_kept
   first_way = resolve_way(way, work.call.command, @view)
 
   // For each command that stays kept, `held` has the position of the outcome that it's in.
   var outcomes = List<Outcome>(), held = Map<Id, Int>()
-  for index, call in [work.call] + work.dependents {
+  calls = [work.call] + work.dependents
+  for index, call in calls {
+    invariant every each: Call {
+      used_in(outcomes).count_of(each) + times_left(each, outcomes) == calls[..index].count_of(each)
+    }
+
     invariant @saved.given == old @saved.given + queued_in(outcomes)
 
     if call.command.needs().filter_map(id => held.get(id)).min() is some(at) {
@@ -457,16 +505,43 @@ pub fn Client.retry(edit self, number: Int, way: Way<Name>) -> List<Outcome> {
     }
   }
 
+  proof kept_at_most_once(old @saved)
   @saved.kept.swap_remove(number)
-  for outcome in outcomes {
-    if outcome is :kept(refused) { @saved.kept[refused.call.id.number] = refused }
+  keep_refused(edit @saved.kept, outcomes, proof_only(@saved.given))
+  @saved.retried = proof_only(@saved.retried + used_in(outcomes))
+  outcomes
+}
+
+fn keep_refused(edit kept: Map<Int, Kept>, outcomes: [Outcome], given: ProofOnly<List<Call>>) {
+  proved require every number, work in kept { work.call.id.number == number }
+  proved require every call: Call {
+    times_kept(call, kept) + times_left(call, outcomes) <= if is_among(call, given) { 1 } else { 0 }
   }
 
-  outcomes
+  claim every number, work in kept { work.call.id.number == number }
+  claim every call: Call {
+    times_kept(call, kept) == times_kept(call, old kept) + times_left(call, outcomes)
+  }
+
+  for at, outcome in outcomes {
+    invariant every number, work in kept { work.call.id.number == number }
+    invariant every call: Call {
+      times_kept(call, kept) == times_kept(call, old kept) + times_left(call, outcomes[..at])
+    }
+
+    if outcome is :kept(refused) {
+      proof number_is_free(refused.call, kept, given)
+      kept[refused.call.id.number] = refused
+    }
+  }
 }
 
 fn Client.give_again(edit self, original: Call, way: Way<Id>) -> Outcome {
   claim @saved.given == old @saved.given + queued_in([result])
+  claim match result {
+    :queued(_, used) | :replaced(used, _) => used == original
+    :kept(work) => work.call == original and work.dependents.is_empty()
+  }
 
   if original.command is :create_project(_) and way is :into(project) {
     @saved.stand_ins[original.id] = project

@@ -6,6 +6,14 @@ import ./commands { Call, Command, Id, TaskRef }
 // A command that was turned down, and the later ones that depend on it, oldest first.
 pub data Kept { call: Call, reason: Reason, dependents: List<Call> }
 
+pub spec fn times_in(work: Kept, call: Call) -> Int {
+  work.dependents.count_of(call) + if work.call == call { 1 } else { 0 }
+}
+
+pub spec fn times_kept(call: Call, kept: Map<Int, Kept>) -> Int {
+  kept.values().sum(work => times_in(work, call))
+}
+
 // Why a step that names kept work does nothing.
 pub table Refusal | message: Str {
   not_kept        | "nothing is kept under that number"
@@ -39,6 +47,18 @@ pub type Outcome =
 
 pub spec fn queued_in(outcomes: [Outcome]) -> [Call] {
   outcomes.flat_map(outcome => if outcome is :queued(call, _) { [call] } else { [] })
+}
+
+// The kept commands that were queued again or replaced.
+pub spec fn used_in(outcomes: [Outcome]) -> [Call] {
+  outcomes.flat_map(outcome => match outcome {
+    :queued(_, original) | :replaced(original, _) => [original]
+    :kept(_) => []
+  })
+}
+
+pub spec fn times_left(call: Call, outcomes: [Outcome]) -> Int {
+  outcomes.sum(outcome => if outcome is :kept(work) { times_in(work, call) } else { 0 })
 }
 
 pub fn queued_calls(outcomes: [Outcome]) -> List<Call> {

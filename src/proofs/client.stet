@@ -75,3 +75,30 @@ proof fn still_cut_off(calls: [Call], heard: [Decision], withdrawn: [Call], late
 
   claim every call in calls { is_cut_off(call, withdrawn, later) }
 }
+
+// A command is kept, retried or discarded at most once in all, and never while it's pending.
+pub proof fn kept_at_most_once(saved: Disk) {
+  claim every call: Call {
+    saved.pending.count_of(call)
+        + times_kept(call, saved.kept)
+        + saved.retried.count_of(call)
+        + saved.discarded.count_of(call)
+      <= if is_among(call, saved.given) { 1 } else { 0 }
+  }
+
+  prove every call: Call {
+    times_failed(call, saved.shown) <= times_reported(call, saved.shown)
+      and times_failed(call, saved.notices) <= times_reported(call, saved.notices)
+  }
+}
+
+// Keeping a command under its number doesn't overwrite anything.
+proof fn number_is_free(call: Call, kept: Map<Int, Kept>, given: [Call]) {
+  require every number, work in kept { work.call.id.number == number }
+  require every other: Call { is_among(other, given) or times_kept(other, kept) == 0 }
+  require is_among(call, given) and times_kept(call, kept) == 0
+
+  claim not kept.has(call.id.number)
+
+  if kept.get(call.id.number) is some(work) { prove times_kept(work.call, kept) >= 1 }
+}
