@@ -9,8 +9,8 @@ import ./history {
   is_safe, is_safe_after, verdict_is_final, was_accepted,
 }
 import ./kept {
-  Kept, Outcome, Refusal, StandIns, queued_in, renew, resolve_way, times_in, times_kept, times_left,
-  used_in,
+  Kept, Outcome, Refusal, StandIns, is_renewal, queued_in, renew, resolve_way, times_in, times_kept,
+  times_left, used_in,
 }
 import ./messages { Decision, Patch, Request, is_part_of, news }
 
@@ -247,6 +247,10 @@ pub fn Client.submit(edit self, command: Command, label: Str) -> Call {
   // The server takes a delete's word for what its user saw.
   proved require is_as_seen(command, @view)
 
+  claim if succeeds {
+    @saved.given == old @saved.given + [result] and result.command == command
+  }
+
   @queue(command, label)
 }
 
@@ -481,6 +485,11 @@ pub fn Client.retry(edit self, number: Int, way: Way<Name>) -> List<Outcome> {
 
   claim @saved.discarded == old @saved.discarded
 
+  // Retrying never lets a delete say that its user saw more than they first did.
+  claim if succeeds {
+    every outcome in result { sees_nothing_new(outcome) }
+  }
+
   work = @saved.kept.get(number) else fail Refusal.not_kept
   first_way = resolve_way(way, work.call.command, @view)
 
@@ -493,6 +502,7 @@ pub fn Client.retry(edit self, number: Int, way: Way<Name>) -> List<Outcome> {
     }
 
     invariant @saved.given == old @saved.given + queued_in(outcomes)
+    invariant every outcome in outcomes { sees_nothing_new(outcome) }
 
     if call.command.needs().filter_map(id => held.get(id)).min() is some(at) {
       :kept(refused) = edit outcomes[at] else panic("only a refused command holds others back")
@@ -510,6 +520,12 @@ pub fn Client.retry(edit self, number: Int, way: Way<Name>) -> List<Outcome> {
   keep_refused(edit @saved.kept, outcomes, proof_only(@saved.given))
   @saved.retried = proof_only(@saved.retried + used_in(outcomes))
   outcomes
+}
+
+spec fn sees_nothing_new(outcome: Outcome) -> Bool {
+  if outcome is :queued(call, original) and call.command is :delete_task(_, seen_done_by) {
+    original.command is :delete_task(_, seen_at_first) and seen_done_by == seen_at_first
+  }
 }
 
 fn keep_refused(edit kept: Map<Int, Kept>, outcomes: [Outcome], given: ProofOnly<List<Call>>) {
@@ -539,8 +555,22 @@ fn keep_refused(edit kept: Map<Int, Kept>, outcomes: [Outcome], given: ProofOnly
 fn Client.give_again(edit self, original: Call, way: Way<Id>) -> Outcome {
   claim @saved.given == old @saved.given + queued_in([result])
   claim match result {
-    :queued(_, used) | :replaced(used, _) => used == original
-    :kept(work) => work.call == original and work.dependents.is_empty()
+    :queued(call, used) => used == original
+      and is_renewal(call.command, original.command, way, old @saved.stand_ins, old @view)
+    :replaced(used, project) =>
+      used == original and original.command is :create_project(_) and way == :into(project)
+    :kept(work) =>
+      work.call == original and work.dependents.is_empty() and identical(self, old self)
+  }
+
+  // Only a creation gets a stand-in, which is the one that's queued for it, or the user's choice.
+  claim every id: Id {
+    @saved.stand_ins.get(id) == match result {
+      :queued(call, _)
+        if id == original.id and original.command is :create_project(_) | :add_task(_, _) => call.id
+      :replaced(_, project) if id == original.id => project
+      else => (old @saved.stand_ins).get(id)
+    }
   }
 
   if original.command is :create_project(_) and way is :into(project) {

@@ -51,6 +51,8 @@ pub fn Command.needs_any(self, creations: Set<Id>) -> Bool {
 
 // The creations that the command depends on.
 pub fn Command.needs(self) -> List<Id> {
+  claim every id: Id { result.has(id) == depends_on(self, id) }
+
   match self {
     :create_project(_) => []
     :delete_project(project) | :add_task(project, _) => [project]

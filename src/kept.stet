@@ -1,6 +1,6 @@
 // The work that a client keeps for its user after a rejection, and what it means when it's retried.
 import ./actions { Name, Way, find_project }
-import ./board { Board, Reason }
+import ./board { Board, Reason, named_task }
 import ./commands { Call, Command, Id, TaskRef }
 
 // A command that was turned down, and the later ones that depend on it, oldest first.
@@ -30,12 +30,28 @@ pub table fits(way: Way<Name>, command: Command) -> Bool {
 
 // Checks that the command can be retried that way, and looks up the project on the user's screen.
 pub fn resolve_way(way: Way<Name>, command: Command, view: Board) -> Way<Id> {
+  claim succeeds
+    == (fits(way, command)
+      and if way is :into(name) {
+        any _, other in view.projects { other == name }
+      })
+
+  claim if succeeds { is_resolved(result, way, view) }
+
   if not fits(way, command) { fail Refusal.wrong_way }
 
   match way {
     :unchanged => :unchanged
     :named(name) => :named(name)
     :into(project) => :into(find_project(view, project) catch _ { fail Refusal.no_project })
+  }
+}
+
+pub spec fn is_resolved(resolved: Way<Id>, way: Way<Name>, view: Board) -> Bool {
+  match way {
+    :unchanged => resolved is :unchanged
+    :named(name) => resolved is :named(same) and same == name
+    :into(name) => resolved is :into(project) and view.projects.get(project) == name
   }
 }
 
@@ -73,14 +89,79 @@ pub type StandIns = Map<Id, Id>
 // A stand-in may have been rejected and replaced in its turn. It was on the screen when it took its
 // place, and nothing that's been replaced ever is, so they can't go round in a circle.
 fn latest(id: Id, stand_ins: StandIns) -> Id {
+  claim is_latest(result, id, stand_ins)
+
   var current = id
-  while stand_ins.get(current) is some(next) { current = next }
+  spec var hops = Hops { count: 0 }
+  while stand_ins.get(current) is some(next) {
+    invariant hops.count >= 0 and current == followed(id, stand_ins, hops)
+
+    current = next
+    spec hops = Hops { count: hops.count + 1 }
+  }
+
   current
+}
+
+spec data Hops { count: Int }
+
+spec fn followed(id: Id, stand_ins: StandIns, hops: Hops) -> Id {
+  decreases hops.count
+
+  if hops.count <= 0 { return id }
+  before = followed(id, stand_ins, Hops { count: hops.count - 1 })
+  stand_ins.get(before) else before
+}
+
+// Whether `found` is the thing itself or what took its place, however many times over, and hasn't
+// been replaced.
+spec fn is_latest(found: Id, id: Id, stand_ins: StandIns) -> Bool {
+  not stand_ins.has(found) and any hops: Hops { found == followed(id, stand_ins, hops) }
+}
+
+// Whether `renewed` asks for what `kept` did, of the same things or their stand-ins, except where
+// its user gave a new name or destination.
+pub spec fn is_renewal(
+  renewed: Command,
+  kept: Command,
+  way: Way<Id>,
+  stand_ins: StandIns,
+  view: Board,
+) -> Bool {
+  is_same_task = if named_task(kept) is some(was) {
+    named_task(renewed) is some(task)
+      and is_latest(task.id, was.id, stand_ins)
+      and view.tasks.get(task.id)?.project == task.seen_in
+  } else {
+    true
+  }
+
+  is_same_task and match (kept, renewed) {
+    (:create_project(was), :create_project(name)) => is_name_meant(name, was, way)
+    (:delete_project(was), :delete_project(project)) => is_latest(project, was, stand_ins)
+    (:add_task(was_in, was), :add_task(project, title)) =>
+      is_destination_meant(project, was_in, way, stand_ins) and is_name_meant(title, was, way)
+    (:assign(_, was), :assign(_, person)) => person == was
+    (:release(_), :release(_)) | (:finish(_), :finish(_)) => true
+    (:move(_, was), :move(_, project)) => is_destination_meant(project, was, way, stand_ins)
+    (:delete_task(_, was), :delete_task(_, seen_done_by)) => seen_done_by == was
+    else => false
+  }
+}
+
+spec fn is_name_meant(name: Text, was: Text, way: Way<Id>) -> Bool {
+  if way is :named(given) { name == given } else { name == was }
+}
+
+spec fn is_destination_meant(project: Id, was: Id, way: Way<Id>, stand_ins: StandIns) -> Bool {
+  if way is :into(given) { project == given } else { is_latest(project, was, stand_ins) }
 }
 
 // The command that means on this screen what a kept one did when it was given. It goes by ids, and
 // never by names. A delete still says what its user saw when they first gave it.
 pub fn renew(command: Command, way: Way<Id>, stand_ins: StandIns, view: Board) -> Command {
+  claim if succeeds { is_renewal(result, command, way, stand_ins, view) }
+
   match command {
     :create_project(name) => :create_project(name_for(way, name))
     :delete_project(project) => :delete_project(latest(project, stand_ins))
