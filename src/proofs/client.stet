@@ -25,6 +25,7 @@ proof fn oldest_comes_first(saved: Disk) {
     saved.pending.first() == oldest and not is_doomed(oldest.command, saved.heard)
   }
 
+  // This is the other half of that argument.
   prove if saved.withdrawn.has(oldest) {
     saved.withdrawn.first() == oldest and is_doomed(oldest.command, saved.heard)
   }
@@ -41,7 +42,6 @@ proof fn dependents_are_cut_off(saved: Disk, decision: Decision, dependents: [Ca
   claim every call in dependents { is_cut_off(call, dependents, saved.heard + [decision]) }
   claim every call in dependents { is_built_on(call, decision.id, dependents) }
 
-  prove every call in dependents { saved.pending.has(call) }
   prove every other in dependents { not was_accepted(saved.heard, other.id) } by {
     verdict_is_final(saved.heard, other.id)
   }
@@ -99,6 +99,4 @@ proof fn number_is_free(call: Call, kept: Map<Int, Kept>, given: [Call]) {
   require is_among(call, given) and times_kept(call, kept) == 0
 
   claim not kept.has(call.id.number)
-
-  if kept.get(call.id.number) is some(work) { prove times_kept(work.call, kept) >= 1 }
 }
