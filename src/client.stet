@@ -528,6 +528,7 @@ spec fn sees_nothing_new(outcome: Outcome) -> Bool {
   }
 }
 
+// Puts each command that a retry's screen refused under its own number.
 fn keep_refused(edit kept: Map<Int, Kept>, outcomes: [Outcome], given: ProofOnly<List<Call>>) {
   proved require every number, work in kept { work.call.id.number == number }
   proved require every call: Call {
@@ -552,6 +553,7 @@ fn keep_refused(edit kept: Map<Int, Kept>, outcomes: [Outcome], given: ProofOnly
   }
 }
 
+// Queues one kept command as a new one, unless it gives way to a project or the view refuses it.
 fn Client.give_again(edit self, original: Call, way: Way<Id>) -> Outcome {
   claim @saved.given == old @saved.given + queued_in([result])
   claim match result {

@@ -54,6 +54,7 @@ fn Crowd.choose_for_kept(edit self, all: Map<Int, Kept>, view: Board) -> KeptAct
     :named(pick(edit @rng, if call.command is :create_project(_) { projects } else { titles })),
   ]
 
+  // allow(slow-guard): each name is one short word.
   if @rng.choice(view.projects.values()) is some(project) { ways.push(:into(Name(project))) }
   ways.retain(way => fits(way, call.command))
   :retry(number, ways[@rng.below(ways.size)])

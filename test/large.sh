@@ -26,3 +26,24 @@ check_reports
 } | "$PROGRAM" play - > out
 check_reports
 grep -q '^Commands: 1 accepted, 1 rejected, 4000 withdrawn$' out
+
+# A retry queues half of 4,000 kept commands, and splits the rest into 1,000 that are then discarded.
+{
+  printf 'clients ann bob\noffline bob\nann: create P\nbob: create P\n'
+  for task in $(seq 1000); do printf 'ann: add P/%s\n' $task; done
+  for task in $(seq 2000); do printf 'bob: add P/%s\nbob: assign P/%s to bob\n' $task $task; done
+  printf 'online bob\nsettle\nbob: retry 1 into P\n'
+  for task in $(seq 1000); do printf 'bob: discard %s\n' $((2 * task)); done
+  printf 'bob: kept\n'
+} | "$PROGRAM" play - > out
+check_reports
+test "$(grep -c ' discarded ' out)" = 2000
+grep -q ' nothing is kept$' out
+grep -q '^Commands: 3001 accepted, 1 rejected, 4000 withdrawn$' out
+
+# Whatever fails, no command is queued again twice, or both queued again and discarded.
+"$PROGRAM" random --steps 20000 --retries 30 --crashes 10 > out
+check_reports
+grep -oE '(in place of|discarded|discarded with it:) [a-z]+#[0-9]+' out | sed 's/.* //' > used
+test -s used
+test -z "$(sort used | uniq -d)"
