@@ -8,7 +8,8 @@ clients over a bad network, with crashes, and prints each screen's changes and e
     stet build
     tmp/main play examples/offline.txt
     tmp/main play examples/race.txt --loss 50 --jitter 200 --seed 3
-    tmp/main random --clients 4 --steps 100 --crashes 10
+    tmp/main play examples/retry.txt
+    tmp/main random --clients 4 --steps 100 --crashes 10 --retries 30
 
 Each line has the time in milliseconds, the node, and what happened. Rows of a screen come (`+`), go
 (`-`) or change (`~`). The first run has these lines, as bob's project gives way to ann's:
@@ -31,6 +32,7 @@ A bad option or script exits with 2, before anything is run.
 | `--duplicates` | The percent that arrive twice, up to 99 | 0 | 10 |
 | `--jitter` | The most milliseconds of extra delay, which reorders messages | 0 | 80 |
 | `--crashes` | The percent of commands and patches that crash their node, up to 99 | 0 | 2 |
+| `--retries` | The percent of steps that a user who has kept work spends on retrying or discarding some, up to 99 | | 0 |
 | `--seed` | Which random choices are made | 1 | 1 |
 
 ## Scripts
@@ -47,15 +49,52 @@ alone, in any mix. See examples/.
 | `ann: move P/T to Q` | Moves a task, if Q has none with that title |
 | `ann: delete P/T` | Deletes a task, unless it's assigned to someone else, or done by someone else and ann's screen didn't show that |
 | `ann: delete P` | Deletes a project, if it's empty |
+| `ann: kept` | Lists ann's kept work, by number |
+| `ann: discard 1` | Forgets ann#1 and those kept with it |
+| `ann: retry 1` | Gives them again, in order, as new commands |
+| `ann: retry 1 as NAME` | Does so with a new name or title for a `create` or an `add` |
+| `ann: retry 1 into P` | Does so with P in place of a `create`, or as the destination of an `add` or a `move` |
 | `offline ann`, `online ann` | Cuts or restores a client's connection |
 | `crash ann`, `restart ann` | Stops or starts a client, or `server`. It keeps only what it saved |
 | `wait 50` | Lets 50 ms pass. A command takes 1 ms, and a message 10 ms plus jitter |
 | `settle` | Waits until every client that can reach the server has caught up |
 
+## Kept work
+A client keeps each rejected command under its number, with its reason and the commands that were
+withdrawn with it. Kept work outlives crashes, and has no effect on any screen. The steps that deal
+with it take 1 ms each, and work offline. A number is from 1 to 4294967295.
+
+In examples/retry.txt, bob's `create Launch` loses to ann's, so he puts his work into her project.
+She has a Docs there too, so his stays kept, along with its assignment, until he gives it a new title:
+
+    46  bob     retries bob#1 into Launch
+    46  bob     kept bob#2 `add Launch/Docs`: the project already has a task called Docs
+    46  bob       kept with it: bob#3 `assign Launch/Docs to bob`
+    46  bob     queued bob#5 `add Launch/Logo`, in place of bob#4
+    46  bob       + Launch/Logo (unclaimed)
+    47  bob     retries bob#2 as Manual
+    47  bob     queued bob#6 `add Launch/Manual`, in place of bob#2
+    47  bob     queued bob#7 `assign Launch/Manual to bob`, in place of bob#3
+    47  bob       + Launch/Manual (assigned to bob)
+
+- A kept command means the projects and tasks that it did when it was given, or whatever retries have
+  put in their place, and never something else of the same name. That's why bob is assigned his
+  Manual, and not ann's Docs. It follows its task, wherever that is.
+- Each is queued as if it had been typed now, and may be rejected and kept again. A retry is saved
+  all at once, but the server decides its commands one by one.
+- One that the screen refuses stays kept, in its original words, under its own number and with the
+  new reason. Those that depend on it are kept with it, and the rest go ahead.
+- Retrying doesn't count as seeing that a task was finished. To delete it anyway, type the delete.
+
+A step is refused, and changes nothing, for the first of these that applies: the app isn't running,
+nothing is kept under that number (being kept with another doesn't count), that command can't be
+retried that way, or the project of `into` doesn't exist. examples/retries/ shows each of them.
+
 ## The code
 The nodes' rules do no input or output. They're in src/: `board` has the commands' rules, `messages`
-the protocol, and `server` and `client` the two kinds of node. `world` runs them over `network`.
-`history` has the terms in which the claims describe a log, and proofs/ has the client's lemmas.
+the protocol, `server` and `client` the two kinds of node, and `kept` what a retried command means.
+`world` runs them over `network`. `history` has the terms in which the claims describe a log, and
+proofs/ has the client's lemmas.
 
 A restart replays the server's whole log, and each patch redraws a whole list, so the time for a run
 grows faster than its length. 100,000 random steps take about 8 seconds and 250,000 about 50. Adding
@@ -86,8 +125,8 @@ whoever crashes. No proof says that a run ends, or that it never stops with an e
 - Its view always equals its last server state with its pending commands replayed in the order that
   they were given, including after a restart. That state is the one that the server had at the
   client's version.
-- It queues a command just when its view allows it, and never uses an id twice. A delete says that
-  its task was seen as done by someone just when the view had it so as the delete was queued.
+- It queues a typed command just when its view allows it, and never uses an id twice. A typed delete
+  says that its task was seen as done by someone just when the view had it so as it was queued.
 - The request that it makes for a heartbeat has all its commands that it has no verdict for, oldest
   first, including the withdrawn ones, and no others.
 - Each verdict that it gets is for the oldest of those, and it withdraws the same commands as the
@@ -96,6 +135,16 @@ whoever crashes. No proof says that a run ends, or that it never stops with an e
   directly or through each other, and saves one notice with those and the server's reason.
 - Each command that it queued is either pending or in exactly one notice, and each notice is true.
   A notice stays saved until it's told to its user, and none is told twice.
+
+**Kept work**
+- Each rejected or withdrawn command is kept, unchanged, until a retry queues or replaces it or it's
+  discarded. Only one of those happens to it, and only once. No other command is kept.
+- A discard forgets just what's under its number. A retry queues or replaces only commands that are
+  under its number. If the client refuses either step, it's left as it was.
+- A retried command asks for the same thing as the kept one, of the same projects and tasks or the
+  latest that were put in their place, apart from a name or destination that it's given. What takes a
+  creation's place is the command that's queued for it, or the project that it's given.
+- A retried delete says that its user saw just what the kept one said.
 
 **Catching up**
 - If `settle` returns, and the script hasn't left the server crashed, then each client that the
@@ -109,6 +158,9 @@ the other tests check what the proofs leave out:
   told, and a run ends.
 - That a user's words become the right command. Only looking up each name, what the command
   depends on, and what a delete says that its user saw, are proved.
+- Which commands a retry tries, and in what order, which are kept with which, and that `as` and `into`
+  change only the first. Also that a retry is refused only for one of the four reasons, and that a
+  command stays kept only if the screen refuses it or one that it depends on.
 - Which reason is given when several are true, or when a name isn't on the screen.
 - That a long outage is quick to run, and that only a few copies of anything are on their way.
 - What's printed: the wording, and that the changes add up to the right screen. So it's only tested

@@ -7,6 +7,8 @@ const offline: Str = embed "../examples/offline.txt"
 const offline_output: Str = embed "../examples/offline.out"
 const crashes: Str = embed "../examples/crashes.txt"
 const crashes_output: Str = embed "../examples/crashes.out"
+const retry: Str = embed "../examples/retry.txt"
+const retry_output: Str = embed "../examples/retry.out"
 const deletes = embed "../examples/deletes/"
 const retries = embed "../examples/retries/"
 
@@ -15,7 +17,12 @@ fn with_tool(scene: fn()) {
 }
 
 test "each example prints the output that's kept beside it" with scenarios {
-  (story, output) = each((race, race_output), (offline, offline_output), (crashes, crashes_output))
+  (story, output) = each(
+    (race, race_output),
+    (offline, offline_output),
+    (crashes, crashes_output),
+    (retry, retry_output),
+  )
   with_tool(() => {
     expect run_command("play -", input: story) == CommandResult { stdout: output }
   })
@@ -187,7 +194,7 @@ test "line ends may be mixed, and each ends a comment and counts as one line" wi
 }
 
 test "a damaged script is either run or refused" (position: u16, new_byte: u8?) with scenarios {
-  var input = copy each(race, offline, crashes).bytes
+  var input = copy each(race, offline, crashes, retry).bytes
   index = Int(position) % input.size
   if new_byte is some(byte) { input[index] = byte } else { input.truncate(index) }
   exit_code = {
