@@ -65,7 +65,7 @@ withdrawn with it. Kept work outlives crashes, and has no effect on any screen. 
 with it take 1 ms each, and work offline. A number is from 1 to 4294967295.
 
 In examples/retry.txt, bob's `create Launch` loses to ann's, so he puts his work into her project.
-She has a Docs there too, so his stays kept, along with its assignment, until he gives it a new title:
+She has a Docs there too, so his stays kept, with its assignment, until he gives it a new title:
 
     46  bob     retries bob#1 into Launch
     46  bob     kept bob#2 `add Launch/Docs`: the project already has a task called Docs
@@ -77,9 +77,9 @@ She has a Docs there too, so his stays kept, along with its assignment, until he
     47  bob     queued bob#7 `assign Launch/Manual to bob`, in place of bob#3
     47  bob       + Launch/Manual (assigned to bob)
 
-- A kept command means the projects and tasks that it did when it was given, or whatever retries have
-  put in their place, and never something else of the same name. That's why bob is assigned his
-  Manual, and not ann's Docs. It follows its task, wherever that is.
+- A kept command means the projects and tasks that it did when it was given, or whatever retries
+  have put in their place, and never something else of the same name. That's why bob is
+  assigned his Manual, and not ann's Docs. It follows its task, wherever that is.
 - Each is queued as if it had been typed now, and may be rejected and kept again. A retry is saved
   all at once, but the server decides its commands one by one.
 - One that the screen refuses stays kept, in its original words, under its own number and with the
@@ -142,8 +142,9 @@ whoever crashes. No proof says that a run ends, or that it never stops with an e
 - A discard forgets just what's under its number. A retry queues or replaces only commands that are
   under its number. If the client refuses either step, it's left as it was.
 - A retried command asks for the same thing as the kept one, of the same projects and tasks or the
-  latest that were put in their place, apart from a name or destination that it's given. What takes a
-  creation's place is the command that's queued for it, or the project that it's given.
+  latest that its client has down as put in their place, apart from a name or destination that it's
+  given. What's put down for a creation is the command that's queued for it, or the project that
+  it's given. That the client remembers those from one command to the next is only tested.
 - A retried delete says that its user saw just what the kept one said.
 
 **Catching up**
@@ -158,9 +159,9 @@ the other tests check what the proofs leave out:
   told, and a run ends.
 - That a user's words become the right command. Only looking up each name, what the command
   depends on, and what a delete says that its user saw, are proved.
-- Which commands a retry tries, and in what order, which are kept with which, and that `as` and `into`
-  change only the first. Also that a retry is refused only for one of the four reasons, and that a
-  command stays kept only if the screen refuses it or one that it depends on.
+- Which commands a retry tries and in what order, which are kept with which, and that `as` and
+  `into` reach the first and no other. Also that a retry is refused only for one of the four
+  reasons, and that a command stays kept only if the screen refuses it or one that it depends on.
 - Which reason is given when several are true, or when a name isn't on the screen.
 - That a long outage is quick to run, and that only a few copies of anything are on their way.
 - What's printed: the wording, and that the changes add up to the right screen. So it's only tested
