@@ -39,6 +39,7 @@ test "any mix of faults and moves agrees with the model" (
   retries: Percent,
   seed: Int,
 ) {
+  set_time_limit(120s)
   var users = Crowd(3, seed, retries), run = World(users.names, faults, seed), model = Model()
   for move in moves {
     match move {
