@@ -207,6 +207,24 @@ fn Client.queue(edit self, command: Command, label: Str) -> Call {
     @view.projects.has(task.seen_in)
   }
 
+  call = Call { id: Id { author: @saved.name, number: @saved.issued + 1 }, command, label }
+  if @view.run(call.id, command) is :refused(reason) { fail reason }
+  @saved.issued += 1
+  @saved.given = proof_only(@saved.given + [call])
+  @saved.pending.push(call)
+  @undecided.edit_value(calls => calls.push(call))
+  call
+}
+
+// Queues a command that the user has just typed.
+pub fn Client.submit(edit self, command: Command, label: Str) -> Call {
+  proved require if named_task(command) is some(task) and @view.tasks.has(task.id) {
+    @view.projects.has(task.seen_in)
+  }
+
+  // The server takes a delete's word for what its user saw.
+  proved require is_as_seen(command, @view)
+
   claim if succeeds {
     @saved.pending == old @saved.pending + [result]
       and result.command == command
@@ -227,28 +245,6 @@ fn Client.queue(edit self, command: Command, label: Str) -> Call {
   ) {
     :allowed(_) => succeeds
     :refused(reason) => fails Reason(given) and given == reason
-  }
-
-  call = Call { id: Id { author: @saved.name, number: @saved.issued + 1 }, command, label }
-  if @view.run(call.id, command) is :refused(reason) { fail reason }
-  @saved.issued += 1
-  @saved.given = proof_only(@saved.given + [call])
-  @saved.pending.push(call)
-  @undecided.edit_value(calls => calls.push(call))
-  call
-}
-
-// Queues a command that the user has just typed.
-pub fn Client.submit(edit self, command: Command, label: Str) -> Call {
-  proved require if named_task(command) is some(task) and @view.tasks.has(task.id) {
-    @view.projects.has(task.seen_in)
-  }
-
-  // The server takes a delete's word for what its user saw.
-  proved require is_as_seen(command, @view)
-
-  claim if succeeds {
-    @saved.given == old @saved.given + [result] and result.command == command
   }
 
   @queue(command, label)
