@@ -1,15 +1,21 @@
 # Notes
 
 ## Open questions about the spec
-None.
+- Should a command that has already been sent be cancellable? The ticket for `cancel` says that it
+  takes back a pending command, but the server may have accepted a sent one, or may yet. Its user
+  would be told that it was cancelled while it took effect (against rule 4), and a retry would do it
+  twice. So that cancel is refused. An online client sends each command at once, so `cancel` is
+  mostly for work that's done offline. To help online, a client would have to hold its commands back
+  for a while, or ask the server and be ready to hear that it's too late.
 
 ## Rules that must always hold
 1. My screen is the last state that I had from the server, with my pending commands replayed on it
    in the order that I gave them.
 2. The server decides each of my commands exactly once, in the order that I gave them, whatever is
    lost, repeated or delayed, and whoever crashes.
-3. If something that I created is rejected, the commands that I built on it are withdrawn, no
-   others are, and I'm told of them together with the rejection.
+3. If something that I created is rejected, the commands that I built on it are withdrawn, and
+   I'm told of them together with the rejection, unless I'd cancelled them. No others are withdrawn,
+   apart from what I cancel.
 4. I hear how each of my commands ended exactly once, and with the reason if it was rejected.
 5. Nobody takes or deletes a task that's assigned to me, and no task is left without its project.
 6. Once messages get through again, everyone sees the same list as the server.
@@ -20,6 +26,9 @@ None.
    discard it. It's queued again at most once, whatever is lost, repeated or delayed, and whoever
    crashes.
 10. A retried command acts only on what I meant, or on what I put in its place.
+11. A cancel takes back the command that I named and those that I built on it, and no others. None
+    of them ever takes effect on the server.
+12. What I cancel stays kept until I retry or discard it.
 
 ## Other rules
 - A command that the client's own copy refuses isn't queued. The user is told why at once, and the
@@ -54,9 +63,15 @@ None.
   So it goes ahead even if an earlier move of its task stays kept.
 - A retried command whose task is missing has the reason `the task doesn't exist`, before any other.
 - A retry's new commands go in one message, and it sends none if it queues nothing. If it queues
-  any, it has one chance of crashing its client, after all of it is saved. `kept` and `discard` have
-  none.
-- A kept command's number may have leading zeros, as a `wait` may. It's printed without them.
+  any, it has one chance of crashing its client, after all of it is saved. `kept`, `discard` and
+  `cancel` have none.
+- A command's number may have leading zeros, as a `wait` may. It's printed without them.
+- A command counts as sent once a message with it has left its client, even if that's lost or the
+  server is down, since the client can't tell. Nothing leaves a client that's offline or crashed.
+- Only the command that a cancel names has to be unsent. Those that depend on it go with it even if
+  they were sent, since the server can't decide them first.
+- A cancelled command stays kept where it is if something that it depends on is later rejected or
+  cancelled, and isn't reported again with that.
 - A client sends each command at once. It sends all its undecided commands, and asks for what it has
   missed, only when it comes online and at each heartbeat, which is every 100 ms plus twice the
   jitter. So after it misses a patch, its verdicts wait for one of those.
