@@ -5,13 +5,17 @@ import ./commands { Call, Id }
 pub type Verdict =
   | accepted(Change)
   | rejected(Reason)
-  | withdrawn  // It depends on a creation that wasn't accepted.
+  | withdrawn  // It was cancelled, or depends on a creation that wasn't accepted.
 
 pub data Decision { id: Id, verdict: Verdict }
 
 // Asks for these commands to be decided and, if it has a version, for the decisions since that. A
 // version is a number of decisions, counted from the start of the server's log.
-pub data Request { version: Size?, calls: Frozen<List<Call>> }
+pub data Request {
+  version: Size?,
+  calls: Frozen<List<Call>>,
+  cancelled: Frozen<Set<Int>> = Frozen.of(Set()),  // The numbers of those that are to be withdrawn.
+}
 
 // The part of the server's log that comes after version `from`. A command's verdict and its change
 // travel together, so a client can't replay a command over a state that already includes it.

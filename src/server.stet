@@ -28,7 +28,7 @@ pub fn Server.new() -> Server { Server {} }
 
 // Decides a command if it's the next one from its client. An earlier one has been decided already,
 // and a later one has overtaken another, and will be sent again.
-pub fn Server.decide(edit self, call: Call) {
+pub fn Server.decide(edit self, call: Call, is_cancelled: Bool = false) {
   claim if call.id.number == count_from(old @log, call.id.author) + 1 {
     @log.size == old @log.size + 1
       and (old @log).is_prefix_of(@log)
@@ -37,9 +37,11 @@ pub fn Server.decide(edit self, call: Call) {
     identical(self, old self)
   }
 
-  // It's withdrawn if, and only if, it depends on something that was rejected or withdrawn.
+  // It's withdrawn if, and only if, it was cancelled or depends on something that was rejected or
+  // withdrawn.
   claim if @log.size > old @log.size {
-    (@log[old @log.size].verdict is :withdrawn) == is_doomed(call.command, old @log)
+    (@log[old @log.size].verdict is :withdrawn)
+      == (is_cancelled or is_doomed(call.command, old @log))
   }
 
   // Any other verdict is the board's ruling, with its change or its reason.
@@ -72,7 +74,7 @@ pub fn Server.decide(edit self, call: Call) {
 
   proof verdict_is_final(@log, call.id)
 
-  verdict: Verdict = if call.command.needs_any(@failed) {
+  verdict: Verdict = if is_cancelled or call.command.needs_any(@failed) {
     :withdrawn
   } else {
     match @board.run(call.id, call.command) {

@@ -73,3 +73,15 @@ test "a creation can't replace a task by using its id again" {
   server.decide(call(bob(2), :add_task(bob(1), "Logo")))
   expect server.log.size == 3 and server.board.tasks[bob(2)].status == :assigned("ann")
 }
+
+test "a cancelled command is withdrawn in its turn, and so is whatever is built on it" {
+  var server = Server()
+  server.decide(call(bob(2), :create_project("Lanuch")), is_cancelled: true)
+  expect server.log.is_empty()
+  server.decide(call(bob(1), :create_project("Office")))
+  server.decide(call(bob(2), :create_project("Lanuch")), is_cancelled: true)
+  server.maybe_crash()
+  server.decide(call(bob(3), :add_task(bob(2), "Docs")))
+  expect server.verdicts() == [:accepted(:put_project(bob(1), "Office")), :withdrawn, :withdrawn]
+  expect server.board.projects.keys() == [bob(1)]
+}

@@ -423,7 +423,7 @@ fn World.serve(edit self, sender: Str, request: Request) {
   for call in request.calls.value {
     invariant is_genuine(:request(sender, request), @devices, log_of(@server))
 
-    @decide(call)
+    @decide(call, request.cancelled.value.has(call.id.number))
   }
 
   :up(running) = @server else return
@@ -441,7 +441,7 @@ fn World.serve(edit self, sender: Str, request: Request) {
 }
 
 // Each decision is saved by itself, so a crash can come partway through a request.
-fn World.decide(edit self, call: Call) {
+fn World.decide(edit self, call: Call, is_cancelled: Bool) {
   proved require @devices.get(call.id.author) is some(device)
     and is_among(call, saved_by(device).given)
 
@@ -449,7 +449,7 @@ fn World.decide(edit self, call: Call) {
 
   fate = @roll_fate()
   if fate is not :crashes_before_saving and edit @server is :up(running) {
-    running.decide(call)
+    running.decide(call, is_cancelled)
     @record(server_name, :decided(running.log[running.log.size - 1]))
   }
 
