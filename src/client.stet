@@ -26,7 +26,8 @@ pub type Disk {
   pub readonly pending: List<Call> = [],    // The commands that have no verdict, oldest first.
   // These aren't replayed, but the server has yet to decide them.
   pub readonly withdrawn: List<Call> = [],
-  pub readonly notices: List<Notice> = [],    // These wait here so that a crash can't lose them.
+  pub readonly unsent: Set<Int> = Set(),  // The numbers of the commands that no message has had.
+  pub readonly notices: List<Notice> = [],  // These wait here so that a crash can't lose them.
   pub readonly kept: Map<Int, Kept> = Map(),  // The work that was turned down, by number.
   pub readonly stand_ins: StandIns = Map(),
 
@@ -212,6 +213,7 @@ fn Client.queue(edit self, command: Command, label: Str) -> Call {
   @saved.issued += 1
   @saved.given = proof_only(@saved.given + [call])
   @saved.pending.push(call)
+  @saved.unsent.add(call.id.number)
   @undecided.edit_value(calls => calls.push(call))
   call
 }
@@ -259,6 +261,14 @@ pub fn Client.request(self) -> Request {
   claim never allocates
 
   Request { version: @saved.version, calls: @undecided }
+}
+
+// Saves that these commands are about to be sent. From then on, the server may accept them.
+pub fn Client.mark_sent(edit self, calls: [Call]) {
+  // Only an outage's first heartbeat should go through the queue.
+  if @saved.unsent.is_empty() { return }
+
+  for call in calls { @saved.unsent.swap_remove(call.id.number) }
 }
 
 // Whether the log is one that a server could have, given only this client's real commands.

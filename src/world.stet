@@ -409,7 +409,11 @@ fn World.poll(edit self, name: Str) {
 fn World.send_request(edit self, name: Str, take request: Request) {
   proved require is_genuine(:request(name, request), @devices, log_of(@server))
 
-  if @devices[name].is_online { @network.send(@now, :request(name, request)) }
+  if not @devices[name].is_online { return }
+
+  :up(running) = edit @devices[name].client else panic("only a running client sends")
+  running.mark_sent(request.calls.value)
+  @network.send(@now, :request(name, request))
 }
 
 // The server decides what's new in a request. Every client gets the new decisions, and the sender

@@ -411,3 +411,26 @@ test "a project that took another's place may be rejected and replaced in its tu
   world.say("bob", "retry 7 into A")
   expect world.answer("retry 4")[1] == "queued bob#8 `move Home/x to A`, in place of bob#4"
 }
+
+fn World.unsent(self) -> List<Int> {
+  :up(running) = @devices["bob"].client else panic("bob isn't running")
+  running.saved.unsent.keys()
+}
+
+test "a command is unsent, through any crash, until a message with it leaves its client" {
+  var world = pair(Faults { loss: each(0, 99) })
+  world.say("bob", "create A")
+  world.set_online("bob", false)
+  world.say("bob", "create B")
+  world.wait(250)
+  expect world.unsent() == [2]
+
+  // A client that comes online while it's down sends nothing until its next heartbeat.
+  world.stop("bob")
+  world.set_online("bob", true)
+  world.restart("bob")
+  world.say("bob", "create C")
+  expect world.unsent() == [2]
+  world.wait(50)
+  expect world.unsent().is_empty()
+}
