@@ -39,6 +39,7 @@ pub type Reason =
   | not_assigned
   | assigned_to(Text)
   | finished_by(Text)
+  | cancelled  // Its user took it back. No board gives this reason.
 
 pub Reason is Shown {
   fn text(self) -> Text {
@@ -51,6 +52,7 @@ pub Reason is Shown {
       :not_assigned => "the task isn't assigned to anyone"
       :assigned_to(person) => "the task is assigned to {person}"
       :finished_by(person) => "the task was finished by {person}"
+      :cancelled => "it was cancelled"
     }
   }
 }
@@ -123,6 +125,7 @@ pub spec fn is_obstacle(reason: Reason, board: Board, author: Text, command: Com
         and seen_done_by != person
       else => false
     }
+    :cancelled => false
   }
 }
 

@@ -15,7 +15,10 @@ import ./kept {
 import ./messages { Decision, Patch, Request, is_part_of, news }
 
 // How one of the user's commands ended.
-pub type Notice = confirmed(Call) | rejected(Call, Reason, withdrawn: List<Call>)
+pub type Notice =
+  | confirmed(Call)
+  | rejected(Call, Reason, withdrawn: List<Call>)
+  | cancelled(Call, dependents: List<Call>)
 
 // All that a client saves. Each of the client's methods is one transaction on it.
 pub type Disk {
@@ -26,9 +29,11 @@ pub type Disk {
   pub readonly pending: List<Call> = [],    // The commands that have no verdict, oldest first.
   // These aren't replayed, but the server has yet to decide them.
   pub readonly withdrawn: List<Call> = [],
+  // The numbers of those that a cancel named. The server works out which others go with them.
+  pub readonly cancelled: Frozen<Set<Int>> = Frozen.of(Set()),
   pub readonly unsent: Set<Int> = Set(),  // The numbers of the commands that no message has had.
   pub readonly notices: List<Notice> = [],  // These wait here so that a crash can't lose them.
-  pub readonly kept: Map<Int, Kept> = Map(),  // The work that was turned down, by number.
+  pub readonly kept: Map<Int, Kept> = Map(),  // The work that didn't go through, by number.
   pub readonly stand_ins: StandIns = Map(),
 
   // These are only for the claims, and take no space.
@@ -81,7 +86,7 @@ pub type Disk {
   claim every number, work in @kept { work.call.id.number == number }
 
 spec fn times_failed(call: Call, notices: [Notice]) -> Int {
-  notices.sum(notice => if notice is :rejected(_, _, _) { mentions(notice, call) } else { 0 })
+  notices.sum(notice => if notice is :confirmed(_) { 0 } else { mentions(notice, call) })
 }
 
 spec fn times_reported(call: Call, notices: [Notice]) -> Int {
@@ -91,7 +96,7 @@ spec fn times_reported(call: Call, notices: [Notice]) -> Int {
 spec fn mentions(notice: Notice, call: Call) -> Int {
   match notice {
     :confirmed(subject) => if subject == call { 1 } else { 0 }
-    :rejected(subject, _, dependents) => dependents.count_of(call)
+    :rejected(subject, _, dependents) | :cancelled(subject, dependents) => dependents.count_of(call)
       + if subject == call { 1 } else { 0 }
   }
 }
@@ -106,10 +111,17 @@ spec fn is_true(notice: Notice, heard: [Decision], withdrawn: [Call]) -> Bool {
       verdict: :rejected(reason),
     })
       and every each in dependents {
-        is_built_on(each, call.id, dependents)
-          and (withdrawn.has(each) or heard.has(Decision { id: each.id, verdict: :withdrawn }))
+        is_built_on(each, call.id, dependents) and is_withdrawn(each, heard, withdrawn)
+      }
+    :cancelled(call, dependents) => is_withdrawn(call, heard, withdrawn)
+      and every each in dependents {
+        is_built_on(each, call.id, dependents) and is_withdrawn(each, heard, withdrawn)
       }
   }
+}
+
+spec fn is_withdrawn(call: Call, heard: [Decision], withdrawn: [Call]) -> Bool {
+  withdrawn.has(call) or heard.has(Decision { id: call.id, verdict: :withdrawn })
 }
 
 // Whether the command depends on the rejected one, or on one of its dependents that came earlier.
@@ -260,7 +272,7 @@ pub fn Client.request(self) -> Request {
   // A client asks at each heartbeat, however long an outage lasts, so this mustn't copy the queue.
   claim never allocates
 
-  Request { version: @saved.version, calls: @undecided }
+  Request { version: @saved.version, calls: @undecided, cancelled: @saved.cancelled }
 }
 
 // Saves that these commands are about to be sent. From then on, the server may accept them.
@@ -365,9 +377,10 @@ fn Disk.learn(edit self, decision: Decision) {
       @kept[call.id.number] = Kept { call, reason, dependents }
       @notices.push(:rejected(call, reason, dependents))
     }
-    // The rejection that caused this came earlier in the log, so the user has been told.
+    // The cancel or the rejection that caused this came earlier, so the user has been told.
     :withdrawn => {
       _ = remove_oldest(edit @withdrawn, decision.id)
+      _ = @cancelled.edit_value(numbers => numbers.swap_remove(decision.id.number))
       proof still_cut_off(old @withdrawn, old @heard, @withdrawn, @heard)
     }
   }
@@ -430,6 +443,26 @@ fn remove_dependents(edit pending: List<Call>, rejected: Id) -> List<Call> {
 
     found = dependents
   }
+}
+
+// Takes back a pending command and those that depend on it, and keeps them. Returns false if it
+// isn't pending, or if it has been sent, as the server may then accept it whatever the client does.
+pub fn Client.cancel(edit self, number: Int) -> Bool {
+  if not @saved.unsent.has(number) { return false }
+
+  at = @saved.pending.find_where(call => call.id.number == number) else return false
+  @saved.take_back(at)
+  @view = replay(@saved.confirmed, @saved.pending)
+  true
+}
+
+fn Disk.take_back(edit self, at: Int) {
+  call = @pending.remove(at)
+  dependents = remove_dependents(edit @pending, call.id)
+  merge(edit @withdrawn, [call] + dependents)
+  _ = @cancelled.edit_value(numbers => numbers.add(call.id.number))
+  @kept[call.id.number] = Kept { call, reason: :cancelled, dependents }
+  @notices.push(:cancelled(call, dependents))
 }
 
 // Whether the client has this version of the server's log, and is waiting for no verdict.

@@ -19,7 +19,11 @@ fn Team.new() -> Team {
 // Makes a round trip in which nothing is lost, and returns what the user is told.
 fn Client.sync(edit self, edit server: Server) -> List<Notice> {
   request = @request()
-  for call in request.calls.value { server.decide(call) }
+  @mark_sent(request.calls.value)
+  for call in request.calls.value {
+    server.decide(call, request.cancelled.value.has(call.id.number))
+  }
+
   @receive(server.patch_since(request.version else panic("it asks for what it missed")))
   @take_notices()
 }
@@ -160,4 +164,40 @@ test "a request has the withdrawn commands too, in the order that they were give
   team.bob.receive(team.server.patch_since(2))
   expect team.bob.saved.pending == [calls[2]]
   expect team.bob.request() == Request { version: 4, calls: Frozen.of(copy calls[1..]) }
+}
+
+test "a cancel takes back a command and those built on it, and the server withdraws just those" {
+  var team = Team()
+  calls = [
+    team.bob.submit(:create_project("Office"), ""),
+    team.bob.submit(:create_project("Hirnig"), ""),
+    team.bob.submit(:add_task(bob(2), "Ad"), ""),
+    team.bob.submit(:assign(launch_docs, "bob"), ""),
+    team.bob.submit(:move(seen(bob(3), bob(2)), bob(1)), ""),
+    team.bob.submit(:assign(seen(bob(3), bob(1)), "bob"), ""),
+  ]
+
+  expect team.bob.cancel(2)
+  if each(false, true) { team.bob = team.bob.crash().restart() }
+  dependents: List<Call> = [calls[2], calls[4], calls[5]]
+  expect team.bob.take_notices() == [:cancelled(calls[1], dependents)]
+  expect team.bob.view.projects.values() == ["Launch", "Office"]
+
+  expect team.bob.sync(edit team.server) == [:confirmed(calls[0]), :confirmed(calls[3])]
+  expect team.server.log.count(decision => decision.verdict is :withdrawn) == 4
+  expect team.bob.list_kept() == [Kept { call: calls[1], reason: :cancelled, dependents }]
+  expect team.bob.request() == Request { version: 8, calls: Frozen.of([]) }
+}
+
+test "only a command that's pending and unsent can be cancelled" {
+  var team = Team()
+  sent = team.bob.submit(:create_project("Office"), "")
+  team.bob.mark_sent([sent])
+  _ = team.bob.submit(:create_project("Hiring"), "")
+  _ = team.bob.submit(:add_task(bob(2), "Ad"), "")
+  expect team.bob.cancel(2)
+
+  if each(false, true) { team.bob = team.bob.crash().restart() }
+  expect not team.bob.cancel(each(1..=4))
+  expect team.bob.saved.pending == [sent] and team.bob.take_notices().size == 1
 }

@@ -29,6 +29,8 @@ pub fn Event.lines(self) -> List<Text> {
     :told(:confirmed(call)) => ["confirmed {describe(call)}"]
     :told(:rejected(call, reason, withdrawn)) => ["REJECTED {describe(call)}: {reason}"]
       + withdrawn.map(dependent => "  withdrawn with it: {describe(dependent)}")
+    :told(:cancelled(call, dependents)) => ["cancelled {describe(call)}"]
+      + dependents.map(dependent => "  cancelled with it: {describe(dependent)}")
     :listed(all) => if all.is_empty() { ["nothing is kept"] } else { all.flat_map(kept_lines) }
     :discarded(work) => ["discarded {describe(work.call)}"]
       + work.dependents.map(dependent => "  discarded with it: {describe(dependent)}")

@@ -1,9 +1,10 @@
-// The work that a client keeps for its user after a rejection, and what it means when it's retried.
+// The work that a client keeps for its user after a rejection or a cancel, and what it means when
+// it's retried.
 import ./actions { Name, Way, find_project }
 import ./board { Board, Reason, named_task }
 import ./commands { Call, Command, Id, TaskRef }
 
-// A command that was turned down, and the later ones that depend on it, oldest first.
+// A command that was turned down or cancelled, and the later ones that depend on it, oldest first.
 pub data Kept { call: Call, reason: Reason, dependents: List<Call> }
 
 pub spec fn times_in(work: Kept, call: Call) -> Int {

@@ -138,6 +138,7 @@ pub fn Model.observe(edit self, entry: Entry, version: Int) {
       for dependent in withdrawn { @told[dependent.id] = :withdrawn }
       @kept.push(Kept { call, reason, dependents: withdrawn })
     }
+    :told(:cancelled(_, _)) => panic("no step cancels yet")
     :redrawn(changes) => for change in changes {
       redraw(edit @screens.get_or_insert(entry.node, []), change)
     }
