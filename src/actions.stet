@@ -95,7 +95,7 @@ pub fn parse_kept_action(words: [Str]) -> KeptAction? {
   }
 }
 
-fn parse_number(digits: Str) -> Number? { Number.of(try digits.parse_digits(10)) }
+pub fn parse_number(digits: Str) -> Number? { Number.of(try digits.parse_digits(10)) }
 
 // Looks the names up on the user's screen. This happens just once, so a replayed command still
 // means what its user was looking at, even if someone else has since taken the name.

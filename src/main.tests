@@ -11,6 +11,7 @@ const retry: Str = embed "../examples/retry.txt"
 const retry_output: Str = embed "../examples/retry.out"
 const deletes = embed "../examples/deletes/"
 const retries = embed "../examples/retries/"
+const cancels = embed "../examples/cancels/"
 
 fn with_tool(scene: fn()) {
   scenarios.run(main, autostart: false, files: [("story", "clients ann\nann: create A\n")], scene)
@@ -66,6 +67,27 @@ test "a bad number or name in a step on kept work makes a bad script" with scena
     refused = run_command("play -", input: input)
     expect refused.exit_code == 2 and refused.stdout == ""
     expect refused.stderr.starts_with("verdicts: line {line}: expected kept, ")
+  })
+}
+
+fn cancel_example(name: Str) -> Text {
+  (_, bytes) = cancels.first_where(file => file.0 == name) else panic("no example {name}")
+  bytes.utf8_lossy()
+}
+
+test "a pending command can be cancelled, and is then kept" with scenarios {
+  name = each("slip", "wrong-task", "others-stay", "crash", "refusals", "retried")
+  with_tool(() => {
+    expect run_command("play -", input: cancel_example("{name}.txt"))
+      == CommandResult { stdout: cancel_example("{name}.out") }
+  })
+}
+
+test "a bad number in a cancel makes a bad script" with scenarios {
+  with_tool(() => {
+    input = "clients bob\noffline bob\nbob: create P\nbob: cancel 0\n"
+    stderr = "verdicts: line 4: expected cancel N, where N is from 1 to 4294967295\n"
+    expect run_command("play -", input: input) == CommandResult { exit_code: 2, stderr }
   })
 }
 

@@ -1,10 +1,11 @@
 // A script says who does what, and what goes wrong, one step on each line.
-import ./actions { Action, KeptAction, Name }
+import ./actions { Action, KeptAction, Name, Number }
 import ./world { World, server_name }
 
 pub type Step =
   | act(client: Text, Action)
   | act_on_kept(client: Text, KeptAction)
+  | cancel(client: Text, Number)
   | offline(client: Text)
   | online(client: Text)
   | crash(node: Text)
@@ -22,6 +23,7 @@ pub table Problem | message: LogLine {
   unknown_client  | "that isn't one of the clients"
   bad_action      | "expected create P, add P/T, assign P/T to CLIENT, release P/T, finish P/T, move P/T to P, delete P or delete P/T"
   bad_kept_action | "expected kept, discard N, retry N, retry N as NAME or retry N into P, where N is from 1 to 4294967295"
+  bad_cancel      | "expected cancel N, where N is from 1 to 4294967295"
   bad_wait        | "expected a number of milliseconds, from 0 to 4294967295"
   bad_step        | "expected CLIENT: COMMAND, offline CLIENT, online CLIENT, crash NODE, restart NODE, wait MS or settle"
 }
@@ -77,6 +79,11 @@ fn parse_step(words: [Str], clients: Set<Text>) -> Step {
       action = actions.parse_kept_action(words[1..]) else fail Problem.bad_kept_action
       :act_on_kept(known_client(name, clients), action)
     }
+    [first, "cancel", ..] if first.strip_suffix(":") is some(name) => {
+      [_, _, digits] = words else fail Problem.bad_cancel
+      number = actions.parse_number(digits) else fail Problem.bad_cancel
+      :cancel(known_client(name, clients), number)
+    }
     [first, ..] if first.strip_suffix(":") is some(name) => {
       action = actions.parse(words[1..]) else fail Problem.bad_action
       if action is :assign(_, person) { _ = known_client(person, clients) }
@@ -112,6 +119,10 @@ pub fn Step.perform(self, edit run: World) {
     }
     :act_on_kept(name, action) => {
       run.act_on_kept(name, action)
+      run.wait(1)
+    }
+    :cancel(name, number) => {
+      run.cancel(name, number)
       run.wait(1)
     }
     :offline(name) => run.set_online(name, false)

@@ -63,6 +63,15 @@ test "a kept command's number is from 1 to 4294967295" {
   expect mistake("clients ann\nann: {each("discard", "retry")} {number}") == (2, :bad_kept_action)
 }
 
+test "a cancel has a number from 1 to 4294967295, and nothing else" {
+  expect parse("clients ann\nann: cancel 01\nann: cancel 4294967295").steps
+    == [:cancel("ann", 1), :cancel("ann", 4294967295)]
+
+  rest = each("", "0", "4294967296", "-1", "+1", "ann#1", "1 2", "1 as P")
+  expect mistake("clients ann\nann: cancel {rest}") == (2, :bad_cancel)
+  expect mistake("clients ann\nbob: cancel 1") == (2, :unknown_client)
+}
+
 test "every line is read and counted, whatever ends it" (lines: List<(LineEnd, Line)>) {
   var source = "clients ann", line_number = 1, steps = List<Step>(), wrong_lines = List<Int>()
   for (end, line) in lines {

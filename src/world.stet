@@ -168,6 +168,23 @@ pub fn World.act_on_kept(edit self, name: Str, action: KeptAction) {
   if not calls.is_empty() { @show_and_send(name, calls) }
 }
 
+// A user takes back a pending command. The server hears of it with the client's next heartbeat.
+pub fn World.cancel(edit self, name: Str, number: Int) {
+  claim @is_set_up_like(old self)
+
+  label = "cancel {number}"
+  :up(running) = edit @devices[name].client else {
+    @record(name, :refused(label, not_running))
+    return
+  }
+
+  if running.cancel(number) {
+    @draw(name)
+  } else {
+    @record(name, :refused(label, "that command can't be cancelled"))
+  }
+}
+
 // Follows up the commands that a client has just saved. Only those are sent, and it doesn't ask for
 // what the client has missed, since the next heartbeat makes up for any loss.
 fn World.show_and_send(edit self, name: Str, take calls: List<Call>) {
