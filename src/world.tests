@@ -1,4 +1,5 @@
 import ./helpers { ann }
+import ./script
 
 fn World.transcript(edit self) -> List<Text> {
   @take_entries()
@@ -7,6 +8,10 @@ fn World.transcript(edit self) -> List<Text> {
 
 fn World.say(edit self, name: Str, line: Str) {
   words = line.words().list()
+  if words is ["cancel", digits] {
+    return @cancel(name, digits.to_int() else panic("not a number"))
+  }
+
   if actions.parse_kept_action(words) is some(action) { return @act_on_kept(name, action) }
   @act(name, actions.parse(words) else panic("not an action"))
 }
@@ -433,4 +438,84 @@ test "a command is unsent, through any crash, until a message with it leaves its
   expect world.unsent() == [2]
   world.wait(50)
   expect world.unsent().is_empty()
+}
+
+// What may happen between sending a command and trying to cancel it.
+table Mishap  | steps: Str {
+  nothing     | ""
+  dropped_out | "offline bob"
+  unheard     | "offline bob\nwait 250"
+  restarted   | "offline bob\ncrash bob\nrestart bob"
+  server_down | "crash server\nwait 250"
+}
+
+test "a command that has been sent can't be cancelled, and is decided as usual" {
+  var world = pair(Faults { loss: each(0, 99) })
+  if each(false, true) {
+    world.say("bob", "create A")
+  } else {
+    world.set_online("bob", false)
+    world.say("bob", "create A")
+    world.set_online("bob", true)
+  }
+
+  for step in script.parse("clients bob\n{each(Mishap.all).steps}").steps {
+    step.perform(edit world)
+  }
+
+  expect world.answer("cancel 1") == ["refused `cancel 1`: that command can't be cancelled"]
+  expect screen.rows(world.finish()) == ["A"]
+  expect world.answer("kept") == ["nothing is kept"]
+}
+
+test "a retried command that has been sent can't be cancelled" {
+  var world = after_clash(["create A"])
+  world.say("bob", "retry 1 as C")
+  expect world.answer("cancel 2") == ["refused `cancel 2`: that command can't be cancelled"]
+}
+
+test "an unsent command can be cancelled online, and takes with it dependents that were sent" {
+  var world = pair(Faults { jitter: each(0, 200), duplicates: 50 }, each(0..5))
+  world.set_online("bob", false)
+  world.say("bob", "create A")
+  world.stop("bob")
+  world.set_online("bob", true)
+  world.restart("bob")
+  for line in ["add A/x", "create B"] { world.say("bob", line) }
+
+  sent = world.network.sent
+  expect world.answer("cancel 1") == [
+    "cancelled bob#1 `create A`",
+    "  cancelled with it: bob#2 `add A/x`",
+    "  - A",
+    "  - A/x (unclaimed)",
+  ]
+
+  expect world.network.sent == sent
+  expect screen.rows(world.finish()) == ["B"]
+  expect world.log().map(decision => decision.verdict is :withdrawn) == [true, true, false]
+}
+
+test "a command whose client crashed before sending it can be cancelled, with no risk of a crash" {
+  var world = pair(Faults { crashes: 99 })
+  world.say("bob", "create A")
+  world.restart("bob")
+  expect world.answer("cancel 1") == ["cancelled bob#1 `create A`", "  - A"]
+  expect screen.rows(world.finish()).is_empty()
+}
+
+test "a cancelled command isn't reported again when what it was built on is rejected" {
+  var world = pair()
+  world.say("ann", "create A")
+  world.say("bob", "create A")
+  world.set_online("bob", false)
+  for line in ["add A/x", "add A/y", "cancel 2"] { world.say("bob", line) }
+  _ = world.take_entries()
+  world.finish()
+  expect world.transcript().filter(row => row.contains("bob#2")) == ["10 server withdraws bob#2"]
+  expect world.answer("kept") == [
+    "kept bob#1 `create A`: there's already a project called A",
+    "  kept with it: bob#3 `add A/y`",
+    "kept bob#2 `add A/x`: it was cancelled",
+  ]
 }
