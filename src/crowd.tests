@@ -30,7 +30,7 @@ fn Model.follow_to_the_end(edit self, edit run: World) {
 }
 
 type Who = ann | bob | server
-type Move = commands(Burst) | deliver_one | crash(Who) | restart(Who) | settle
+type Move = commands(Burst) | cancel(u8) | deliver_one | crash(Who) | restart(Who) | settle
 type Burst = Int where 1 <= it <= 6
 
 test "any mix of faults and moves agrees with the model" (
@@ -46,6 +46,9 @@ test "any mix of faults and moves agrees with the model" (
       :commands(count) => for _ in 0..count {
         users.step(edit run)
         model.follow(edit run)
+      }
+      :cancel(choice) => for name in users.names {
+        run.cancel(name, model.pick_pending(name, choice))
       }
       :deliver_one => _ = run.step(run.now + 1000)
       :crash(who) => run.stop(who.name)
@@ -129,12 +132,50 @@ test "any retries of work that's built on clashing names agree with the model" (
     "bob: move P/U to A\nbob: move A/T to B\nbob: delete A/U\nonline bob\nsettle",
   )
   for (turn, choice, pause) in turns {
-    numbers = model.kept_by("bob").map(work => work.call.id.number) + [Int(choice) + 1]
-    steps = turn.steps.replace("#", "{numbers[Int(choice / 4) % numbers.size]}")
-    model.play(edit run, "{steps.replace("_", ["A", "B", "C", "P"][choice % 4])}\nwait {pause}")
+    model.take_turn(edit run, turn, choice)
+    model.play(edit run, "wait {pause}")
   }
 
   model.follow_to_the_end(edit run)
+}
+
+// The number of one of the user's pending commands or, now and then, any number.
+fn Model.pick_pending(self, name: Str, choice: u8) -> Int {
+  numbers = @pending(name).map(call => call.id.number) + [Int(choice) + 1]
+  numbers[Int(choice) % numbers.size]
+}
+
+// What may happen to bob's connection in a turn.
+table Link | steps: Str {
+  same     | ""
+  off      | "offline bob"
+  on       | "online bob"
+  blip     | "online bob\noffline bob"
+  quiet_on | "crash bob\nonline bob\nrestart bob"
+}
+
+test "any cancels, among retries and whether or not it's too late, agree with the model" (
+  turns: List<(Recovery, Link, u8, u8)>,
+  faults: Faults,
+  seed: Int,
+) {
+  set_time_limit(120s)
+  var run = World(["ann", "bob"], faults, seed), model = Model()
+  model.play(edit run, "ann: create P\nann: add P/U\nsettle\noffline bob\nann: create B")
+  model.play(edit run, "bob: create A\nbob: create B\nbob: add A/T\nbob: move A/T to B")
+  for (turn, link, choice, pause) in turns {
+    model.take_turn(edit run, turn, choice)
+    model.play(edit run, link.steps)
+    model.play(edit run, "bob: cancel {model.pick_pending("bob", choice)}\nwait {pause}")
+  }
+
+  model.follow_to_the_end(edit run)
+}
+
+fn Model.take_turn(edit self, edit run: World, turn: Recovery, choice: u8) {
+  numbers = @kept_by("bob").map(work => work.call.id.number) + [Int(choice) + 1]
+  steps = turn.steps.replace("#", "{numbers[Int(choice / 4) % numbers.size]}")
+  @play(edit run, steps.replace("_", ["A", "B", "C", "P"][choice % 4]))
 }
 
 // Takes the steps with no time between them.
@@ -143,6 +184,7 @@ fn Model.play(edit self, edit run: World, steps: Str) {
     match step {
       :act(name, action) => run.act(name, action)
       :act_on_kept(name, action) => run.act_on_kept(name, action)
+      :cancel(name, number) => run.cancel(name, number)
       else => step.perform(edit run)
     }
 

@@ -21,6 +21,8 @@ pub type Model {
   seen: Map<Id, Text> = Map(),  // The row of each command's task, as the command was first given.
   kept: List<Kept> = [],
   meant: Map<Id, List<Id>> = Map(),  // Each command's needed ids, as retries have replaced them.
+  cancelled: Set<Id> = Set(),  // The commands that a cancel named.
+  given_offline: Map<Text, List<Id>> = Map(),  // What each offline user has given since they left.
 }
 
 pub fn Model.new() -> Model { Model {} }
@@ -117,7 +119,7 @@ fn row(items: [Item], item: Item) -> Text {
   if item.is_done { "{path} (done by {holder})" } else { "{path} (assigned to {holder})" }
 }
 
-fn Model.pending(self, name: Str) -> List<Call> {
+pub fn Model.pending(self, name: Str) -> List<Call> {
   @calls.filter(call => call.id.author == name and not @told.has(call.id))
 }
 
@@ -138,7 +140,13 @@ pub fn Model.observe(edit self, entry: Entry, version: Int) {
       for dependent in withdrawn { @told[dependent.id] = :withdrawn }
       @kept.push(Kept { call, reason, dependents: withdrawn })
     }
-    :told(:cancelled(_, _)) => panic("no step cancels yet")
+    :told(:cancelled(call, dependents)) => {
+      expect @pending(entry.node).has(call) and not @decided.has(call.id)
+      expect dependents == built_on(call.id, @pending(entry.node))
+      for taken_back in [call] + dependents { @told[taken_back.id] = :withdrawn }
+      @cancelled.add(call.id)
+      @kept.push(Kept { call, reason: :cancelled, dependents })
+    }
     :redrawn(changes) => for change in changes {
       redraw(edit @screens.get_or_insert(entry.node, []), change)
     }
@@ -151,13 +159,16 @@ pub fn Model.observe(edit self, entry: Entry, version: Int) {
     :refused(label, reason) => if reason != "the app isn't running" {
       @observe_refusal(entry.node, label, reason, version)
     }
-    :crashed | :restarted | :went_offline | :came_online => {}
+    :went_offline => @given_offline[entry.node] = []
+    :came_online => @given_offline.swap_remove(entry.node)
+    :crashed | :restarted => {}
   }
 }
 
 fn Model.add_call(edit self, call: Call) {
   @calls.push(call)
   @meant[call.id] = needed_ids(call.command)
+  if edit @given_offline.get(call.id.author) is some(ids) { ids.push(call.id) }
 }
 
 // A decision has to be for its author's oldest undecided command, and has to be the right one.
@@ -168,7 +179,8 @@ fn Model.observe_decision(edit self, decision: Decision) {
   expect call.id == decision.id
 
   var items = @states[@states.size - 1]
-  expected: Outcome = if named_ids(call.command).any(id => @decided[id] != :accepted) {
+  is_cut_off = named_ids(call.command).any(id => @decided[id] != :accepted)
+  expected: Outcome = if @cancelled.has(call.id) or is_cut_off {
     :withdrawn
   } else if @objection(items, call) is some(reason) {
     :rejected(reason)
@@ -213,6 +225,14 @@ fn Model.take_kept(edit self, id: Id) -> Kept {
 }
 
 fn Model.observe_refusal(self, author: Str, label: Str, reason: Str, version: Int) {
+  // The model doesn't see messages, but none can have had a command that was given offline.
+  if label.strip_prefix("cancel ")?.to_int() is some(wanted) {
+    id = Id { author, number: wanted }
+    expect reason == "that command can't be cancelled"
+    expect @told.has(id) or not (@given_offline.get(author)?.has(id) else false)
+    return
+  }
+
   (number, way): (Int, Way<Name>) = match actions.parse_kept_action(label.words().list()) {
     some(:discard(number)) => (number, :unchanged)
     some(:retry(number, way)) => (number, way)
