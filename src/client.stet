@@ -42,6 +42,7 @@ pub type Disk {
   pub readonly shown: ProofOnly<List<Notice>> = proof_only([]),  // The notices that were taken.
   pub readonly retried: ProofOnly<List<Call>> = proof_only([]),  // Those queued again or replaced.
   pub readonly discarded: ProofOnly<List<Call>> = proof_only([]),
+  pub readonly cancels: ProofOnly<List<Int>> = proof_only([]),  // Every number that was cancelled.
 }
   claim @version == @heard.size
   claim is_board_after(@confirmed, @heard) and is_made_by(@confirmed, @heard)
@@ -66,7 +67,14 @@ pub type Disk {
     }
   }
 
-  claim every call in @withdrawn { is_cut_off(call, @withdrawn, @heard) }
+  claim every call in @withdrawn { is_cut_off(call, @withdrawn, @heard, @cancels) }
+
+  // A cancelled command is never pending again, and is marked until the server has decided it.
+  claim every number in @cancels { number <= @given.size }
+  claim every call in @pending { not @cancels.has(call.id.number) }
+  claim every number: Int {
+    @cancelled.value.has(number) == (@cancels.has(number) and number > count_from(@heard, @name))
+  }
 
   // Each command that the user gave is either pending or in just one notice, which is true.
   claim every call: Call {
@@ -74,10 +82,10 @@ pub type Disk {
       == if is_among(call, @given) { 1 } else { 0 }
   }
 
-  claim every notice in @shown { is_true(notice, @heard, @withdrawn) }
-  claim every notice in @notices { is_true(notice, @heard, @withdrawn) }
+  claim every notice in @shown { is_true(notice, @heard, @withdrawn, @cancels) }
+  claim every notice in @notices { is_true(notice, @heard, @withdrawn, @cancels) }
 
-  // Each command that was rejected or withdrawn is kept, or has been retried or discarded.
+  // Each command that was rejected, withdrawn or cancelled is kept, or was retried or discarded.
   claim every call: Call {
     times_kept(call, @kept) + @retried.count_of(call) + @discarded.count_of(call)
       == times_failed(call, @shown) + times_failed(call, @notices)
@@ -101,9 +109,9 @@ spec fn mentions(notice: Notice, call: Call) -> Int {
   }
 }
 
-// Whether the notice has the server's verdict and reason. Each command that it calls withdrawn has
-// to be built on the rejected one, and to be withdrawn by the server, now or later.
-spec fn is_true(notice: Notice, heard: [Decision], withdrawn: [Call]) -> Bool {
+// Whether the notice has the server's verdict and reason. Each command that goes with a rejected or
+// cancelled one has to be built on it, and to be withdrawn by the server, now or later.
+spec fn is_true(notice: Notice, heard: [Decision], withdrawn: [Call], cancels: [Int]) -> Bool {
   match notice {
     :confirmed(call) => was_accepted(heard, call.id)
     :rejected(call, reason, dependents) => heard.has(Decision {
@@ -113,7 +121,8 @@ spec fn is_true(notice: Notice, heard: [Decision], withdrawn: [Call]) -> Bool {
       and every each in dependents {
         is_built_on(each, call.id, dependents) and is_withdrawn(each, heard, withdrawn)
       }
-    :cancelled(call, dependents) => is_withdrawn(call, heard, withdrawn)
+    :cancelled(call, dependents) => cancels.has(call.id.number)
+      and is_withdrawn(call, heard, withdrawn)
       and every each in dependents {
         is_built_on(each, call.id, dependents) and is_withdrawn(each, heard, withdrawn)
       }
@@ -131,9 +140,9 @@ spec fn is_built_on(call: Call, rejected: Id, dependents: [Call]) -> Bool {
   }
 }
 
-// Whether the command depends on one that failed, or on one that's withdrawn ahead of it.
-spec fn is_cut_off(call: Call, withdrawn: [Call], heard: [Decision]) -> Bool {
-  any id: Id {
+// Whether the command was cancelled, or depends on one that failed or is withdrawn ahead of it.
+spec fn is_cut_off(call: Call, withdrawn: [Call], heard: [Decision], cancels: [Int]) -> Bool {
+  cancels.has(call.id.number) or any id: Id {
     depends_on(call.command, id) and (has_failed(heard, id) or is_ahead(id, call, withdrawn))
   }
 }
@@ -230,6 +239,14 @@ fn Client.queue(edit self, command: Command, label: Str) -> Call {
   call
 }
 
+// Whether the new commands have joined the unsent ones, and no old one has.
+spec fn only_adds_unsent(before: Disk, after: Disk) -> Bool {
+  every number: Int {
+    after.unsent.has(number)
+      == (before.unsent.has(number) or before.given.size < number <= after.given.size)
+  }
+}
+
 // Queues a command that the user has just typed.
 pub fn Client.submit(edit self, command: Command, label: Str) -> Call {
   proved require if named_task(command) is some(task) and @view.tasks.has(task.id) {
@@ -252,6 +269,7 @@ pub fn Client.submit(edit self, command: Command, label: Str) -> Call {
   }
 
   claim @saved.shown == old @saved.shown and @saved.notices == old @saved.notices
+  claim only_adds_unsent(old @saved, @saved)
   claim if fails { identical(self, old self) }
   claim match (old @view).ruling(
     Id { author: @saved.name, number: old @saved.issued + 1 },
@@ -268,6 +286,7 @@ pub fn Client.submit(edit self, command: Command, label: Str) -> Call {
 pub fn Client.request(self) -> Request {
   claim result.version == @saved.version
   claim result.calls.value == @saved.given[count_from(@saved.heard, @saved.name)..]
+  claim every call in result.calls.value { says_if_cancelled(result, call, @saved) }
 
   // A client asks at each heartbeat, however long an outage lasts, so this mustn't copy the queue.
   claim never allocates
@@ -275,8 +294,18 @@ pub fn Client.request(self) -> Request {
   Request { version: @saved.version, calls: @undecided, cancelled: @saved.cancelled }
 }
 
+// Whether the request asks for the command to be withdrawn just if a cancel named it.
+pub spec fn says_if_cancelled(request: Request, call: Call, saved: Disk) -> Bool {
+  request.cancelled.value.has(call.id.number) == saved.cancels.has(call.id.number)
+}
+
 // Saves that these commands are about to be sent. From then on, the server may accept them.
 pub fn Client.mark_sent(edit self, calls: [Call]) {
+  claim every number: Int {
+    @saved.unsent.has(number)
+      == ((old @saved.unsent).has(number) and every call in calls { call.id.number != number })
+  }
+
   // Only an outage's first heartbeat should go through the queue.
   if @saved.unsent.is_empty() { return }
 
@@ -285,7 +314,7 @@ pub fn Client.mark_sent(edit self, calls: [Call]) {
 
 // Whether the log is one that a server could have, given only this client's real commands.
 pub spec fn can_hear(saved: Disk, log: [Decision]) -> Bool {
-  is_in_order(log) and is_safe(log) and answers(log, saved.name, saved.given)
+  is_in_order(log) and is_safe(log) and answers(log, saved.name, saved.given, saved.cancels)
 }
 
 // Rewinds to the server's state, brings that up to date, and replays what's still pending. It
@@ -329,7 +358,8 @@ pub fn Client.receive(edit self, patch: Patch) {
 
 fn Disk.learn(edit self, decision: Decision) {
   proved require decision.id.number == count_from(@heard, decision.id.author) + 1
-  proved require is_safe_after(@heard, decision) and is_answer(@heard, decision, @name, @given)
+  proved require is_safe_after(@heard, decision)
+    and is_answer(@heard, decision, @name, @given, @cancels)
 
   claim @heard == old @heard + [decision] and @name == old @name and @given == old @given
 
@@ -370,8 +400,8 @@ fn Disk.learn(edit self, decision: Decision) {
       dependents = remove_dependents(edit @pending, decision.id)
       proof dependents_are_cut_off(old self, decision, dependents)
       merge(edit @withdrawn, dependents)
-      proof still_cut_off(dependents, @heard, @withdrawn, @heard)
-      proof still_cut_off(old @withdrawn, old @heard, @withdrawn, @heard)
+      proof still_cut_off(dependents, @heard, @withdrawn, @heard, @cancels)
+      proof still_cut_off(old @withdrawn, old @heard, @withdrawn, @heard, @cancels)
       proof kept_at_most_once(old self)
       proof number_is_free(call, @kept, @given)
       @kept[call.id.number] = Kept { call, reason, dependents }
@@ -381,7 +411,7 @@ fn Disk.learn(edit self, decision: Decision) {
     :withdrawn => {
       _ = remove_oldest(edit @withdrawn, decision.id)
       _ = @cancelled.edit_value(numbers => numbers.swap_remove(decision.id.number))
-      proof still_cut_off(old @withdrawn, old @heard, @withdrawn, @heard)
+      proof still_cut_off(old @withdrawn, old @heard, @withdrawn, @heard, @cancels)
     }
   }
 }
@@ -448,6 +478,11 @@ fn remove_dependents(edit pending: List<Call>, rejected: Id) -> List<Call> {
 // Takes back a pending command and those that depend on it, and keeps them. Returns false if it
 // isn't pending, or if it has been sent, as the server may then accept it whatever the client does.
 pub fn Client.cancel(edit self, number: Int) -> Bool {
+  claim result
+    == ((old @saved.unsent).has(number)
+      and any call in old @saved.pending { call.id.number == number })
+  claim if result { is_cancel_of(number, old @saved, @saved) } else { identical(self, old self) }
+
   if not @saved.unsent.has(number) { return false }
 
   at = @saved.pending.find_where(call => call.id.number == number) else return false
@@ -456,11 +491,41 @@ pub fn Client.cancel(edit self, number: Int) -> Bool {
   true
 }
 
+// Whether the command with this number has left the queue, with just those that depend on it, and
+// they're kept under that number and in one new notice. Other kept work has to be as it was.
+spec fn is_cancel_of(number: Int, before: Disk, after: Disk) -> Bool {
+  after.kept.get(number) is some(work)
+    and work.reason is :cancelled
+    and before.pending.has(work.call)
+    and is_split(
+      before.pending.filter(call => call != work.call),
+      work.call.id,
+      after.pending,
+      work.dependents,
+    )
+    and after.notices == before.notices + [:cancelled(work.call, work.dependents)]
+    and after.cancels == before.cancels + [number]
+    and every other, was in before.kept { after.kept.get(other) == was }
+}
+
 fn Disk.take_back(edit self, at: Int) {
+  proved require 0 <= at < @pending.size
+
+  claim is_cancel_of((old @pending)[at].id.number, old self, self)
+
   call = @pending.remove(at)
+  proof leaves_the_others(old @pending, at)
+  prove @pending == (old @pending).filter(other => other != call)
   dependents = remove_dependents(edit @pending, call.id)
+  proof dependents_follow(old self, call, dependents)
+  proof the_rest_stand(old self, call, @pending, dependents)
   merge(edit @withdrawn, [call] + dependents)
   _ = @cancelled.edit_value(numbers => numbers.add(call.id.number))
+  @cancels = proof_only(@cancels + [call.id.number])
+  proof still_cut_off([call] + dependents, @heard, @withdrawn, @heard, @cancels)
+  proof still_cut_off(old @withdrawn, @heard, @withdrawn, @heard, @cancels)
+  proof kept_at_most_once(old self)
+  proof number_is_free(call, @kept, @given)
   @kept[call.id.number] = Kept { call, reason: :cancelled, dependents }
   @notices.push(:cancelled(call, dependents))
 }
@@ -511,6 +576,7 @@ pub fn Client.retry(edit self, number: Int, way: Way<Name>) -> List<Outcome> {
   claim if fails { identical(self, old self) }
   claim if succeeds { @saved.given == old @saved.given + queued_in(result) }
   claim @saved.shown == old @saved.shown and @saved.heard == old @saved.heard
+  claim only_adds_unsent(old @saved, @saved)
   claim @saved.name == old @saved.name
 
   // Each of the commands is either used up or still kept, and nothing else is used up.
@@ -541,6 +607,7 @@ pub fn Client.retry(edit self, number: Int, way: Way<Name>) -> List<Outcome> {
     }
 
     invariant @saved.given == old @saved.given + queued_in(outcomes)
+    invariant only_adds_unsent(old @saved, @saved)
     invariant every outcome in outcomes { sees_nothing_new(outcome) }
 
     if call.command.needs().filter_map(id => held.get(id)).min() is some(at) {
@@ -595,6 +662,7 @@ fn keep_refused(edit kept: Map<Int, Kept>, outcomes: [Outcome], given: ProofOnly
 // Queues one kept command as a new one, unless it gives way to a project or the view refuses it.
 fn Client.give_again(edit self, original: Call, way: Way<Id>) -> Outcome {
   claim @saved.given == old @saved.given + queued_in([result])
+  claim only_adds_unsent(old @saved, @saved)
   claim match result {
     :queued(call, used) => used == original
       and is_renewal(call.command, original.command, way, old @saved.stand_ins, old @view)

@@ -27,15 +27,24 @@ pub spec fn is_doomed(command: Command, log: [Decision]) -> Bool {
   any id: Id { has_failed(log, id) and depends_on(command, id) }
 }
 
-// Whether the log decides only commands that this client gave, and withdraws just the doomed ones.
-pub spec fn answers(log: [Decision], name: Text, given: [Call]) -> Bool {
-  every at in 0..log.size { is_answer(log[..at], log[at], name, given) }
+// Whether the log decides only commands that this client gave, and withdraws just the doomed ones
+// and those whose numbers a cancel named.
+pub spec fn answers(log: [Decision], name: Text, given: [Call], cancels: [Int]) -> Bool {
+  every at in 0..log.size { is_answer(log[..at], log[at], name, given, cancels) }
 }
 
-pub spec fn is_answer(log: [Decision], decision: Decision, name: Text, given: [Call]) -> Bool {
+pub spec fn is_answer(
+  log: [Decision],
+  decision: Decision,
+  name: Text,
+  given: [Call],
+  cancels: [Int],
+) -> Bool {
   if decision.id.author == name {
     1 <= decision.id.number <= given.size
-      and (decision.verdict is :withdrawn) == is_doomed(given[decision.id.number - 1].command, log)
+      and (decision.verdict is :withdrawn)
+        == (cancels.has(decision.id.number)
+          or is_doomed(given[decision.id.number - 1].command, log))
   }
 }
 

@@ -2,7 +2,7 @@
 import random
 import ./actions { Action, KeptAction }
 import ./board { Board }
-import ./client { Client, Notice, can_hear, is_among }
+import ./client { Client, Notice, can_hear, is_among, says_if_cancelled }
 import ./commands { Call, Id }
 import ./events { Entry, Event }
 import ./history { count_from, is_board_after }
@@ -74,17 +74,27 @@ pub spec fn log_of(node: Node<Server, server.Disk>) -> [Decision] {
 }
 
 // Whether what a client has heard is the start of the server's log, and it can hear the rest.
+// The log mustn't have a command that the client takes to be unsent, and so would let be cancelled.
 spec fn is_in_step(saved: client.Disk, log: [Decision]) -> Bool {
-  saved.heard.is_prefix_of(log) and can_hear(saved, log)
+  saved.heard.is_prefix_of(log)
+    and can_hear(saved, log)
+    and every number in saved.unsent { number > count_from(log, saved.name) }
 }
 
-// Whether a request has only its sender's own commands, or a patch only what the server has logged.
+// Whether a request has only commands that its sender has down as sent, or a patch only what the
+// server has logged. A sent command can't be cancelled, so a delayed request is never out of date.
 spec fn is_genuine(message: Message, devices: Map<Text, Device>, log: [Decision]) -> Bool {
   match message {
     :request(name, request) => devices.get(name) is some(device)
-      and (request.version else 0) <= log.size
-      and every call in request.calls.value { is_among(call, saved_by(device).given) }
+      and is_from(request, saved_by(device), log)
+      and every call in request.calls.value { not saved_by(device).unsent.has(call.id.number) }
     :patch(name, patch) => devices.has(name) and is_part_of(patch, log)
+  }
+}
+
+spec fn is_from(request: Request, saved: client.Disk, log: [Decision]) -> Bool {
+  (request.version else 0) <= log.size and every call in request.calls.value {
+    is_among(call, saved.given) and says_if_cancelled(request, call, saved)
   }
 }
 
@@ -137,6 +147,7 @@ pub fn World.act(edit self, name: Str, action: Action) {
     return
   }
 
+  proof client.log_is_behind(running.saved, log_of(@server))
   call = running.submit(action.resolve(running.view), label) catch reason {
     @record(name, :refused(label, "{reason}"))
     return
@@ -155,6 +166,7 @@ pub fn World.act_on_kept(edit self, name: Str, action: KeptAction) {
     return
   }
 
+  proof client.log_is_behind(running.saved, log_of(@server))
   event: Event = match action {
     :list => :listed(running.list_kept())
     :discard(number) => :discarded(running.discard(number))
@@ -178,6 +190,7 @@ pub fn World.cancel(edit self, name: Str, number: Int) {
     return
   }
 
+  proof client.log_is_behind(running.saved, log_of(@server))
   if running.cancel(number) {
     @draw(name)
   } else {
@@ -188,8 +201,9 @@ pub fn World.cancel(edit self, name: Str, number: Int) {
 // Follows up the commands that a client has just saved. Only those are sent, and it doesn't ask for
 // what the client has missed, since the next heartbeat makes up for any loss.
 fn World.show_and_send(edit self, name: Str, take calls: List<Call>) {
-  proved require @devices.get(name) is some(device)
-    and every call in calls { is_among(call, saved_by(device).given) }
+  proved require @devices.get(name) is some(device) and every call in calls {
+    is_among(call, saved_by(device).given) and not saved_by(device).cancels.has(call.id.number)
+  }
 
   claim @is_set_up_like(old self)
 
@@ -378,6 +392,8 @@ fn World.heartbeat(edit self) {
 
   @next_heartbeat += heartbeat_interval(@faults)
   for name in [server_name] + @devices.keys() {
+    invariant @is_set_up_like(old self)
+
     if not @stopped.has(name) and @rng.chance(0.5) { @restart(name) }
     if name != server_name { @poll(name) }
   }
@@ -420,11 +436,16 @@ fn flip_client(edit node: Node<Client, client.Disk>) {
 }
 
 fn World.poll(edit self, name: Str) {
+  claim @is_set_up_like(old self)
+
   if @devices[name].client is :up(running) { @send_request(name, running.request()) }
 }
 
 fn World.send_request(edit self, name: Str, take request: Request) {
-  proved require is_genuine(:request(name, request), @devices, log_of(@server))
+  proved require @devices.get(name) is some(device)
+    and is_from(request, saved_by(device), log_of(@server))
+
+  claim @is_set_up_like(old self)
 
   if not @devices[name].is_online { return }
 
@@ -465,6 +486,8 @@ fn World.serve(edit self, sender: Str, request: Request) {
 fn World.decide(edit self, call: Call, is_cancelled: Bool) {
   proved require @devices.get(call.id.author) is some(device)
     and is_among(call, saved_by(device).given)
+    and not saved_by(device).unsent.has(call.id.number)
+    and is_cancelled == saved_by(device).cancels.has(call.id.number)
 
   if not (@server is :up(idle) and idle.is_due(call.id)) { return }
 
@@ -494,6 +517,7 @@ fn World.draw(edit self, name: Str) {
   claim @devices.get(name) is some(drawn)
     and (old @devices).get(name) is some(was)
     and saved_by(drawn).given == saved_by(was).given
+    and saved_by(drawn).cancels == saved_by(was).cancels
 
   edit device = @devices[name]
   :up(running) = edit device.client else panic("only a running client draws")

@@ -7,11 +7,8 @@ proof fn oldest_comes_first(saved: Disk) {
   require count_from(saved.heard, saved.name) < saved.given.size
 
   spec oldest = saved.given[count_from(saved.heard, saved.name)]
-  claim if is_doomed(oldest.command, saved.heard) {
-    saved.withdrawn.first() == oldest
-  } else {
-    saved.pending.first() == oldest
-  }
+  spec is_lost = saved.cancels.has(oldest.id.number) or is_doomed(oldest.command, saved.heard)
+  claim if is_lost { saved.withdrawn.first() == oldest } else { saved.pending.first() == oldest }
 
   prove every id: Id {
     not (was_accepted(saved.heard, id) and has_failed(saved.heard, id))
@@ -20,15 +17,12 @@ proof fn oldest_comes_first(saved: Disk) {
   }
 
   // The prover finds these two by itself, but they're the argument. Nothing is ahead of the oldest
-  // command, so if it's pending, all that it needs was accepted, and if not, something failed.
-  prove if saved.pending.has(oldest) {
-    saved.pending.first() == oldest and not is_doomed(oldest.command, saved.heard)
-  }
+  // command, so if it's pending, all that it needs was accepted, and if not, it was cancelled or
+  // something failed.
+  prove if saved.pending.has(oldest) { saved.pending.first() == oldest and not is_lost }
 
   // This is the other half of that argument.
-  prove if saved.withdrawn.has(oldest) {
-    saved.withdrawn.first() == oldest and is_doomed(oldest.command, saved.heard)
-  }
+  prove if saved.withdrawn.has(oldest) { saved.withdrawn.first() == oldest and is_lost }
 }
 
 // What a rejection takes out of the queue is fit to join the withdrawn commands.
@@ -39,7 +33,10 @@ proof fn dependents_are_cut_off(saved: Disk, decision: Decision, dependents: [Ca
 
   claim is_oldest_first(dependents)
   claim every call in dependents { saved.pending.has(call) and not saved.withdrawn.has(call) }
-  claim every call in dependents { is_cut_off(call, dependents, saved.heard + [decision]) }
+  claim every call in dependents {
+    is_cut_off(call, dependents, saved.heard + [decision], saved.cancels)
+  }
+
   claim every call in dependents { is_built_on(call, decision.id, dependents) }
 
   prove every other in dependents { not was_accepted(saved.heard, other.id) } by {
@@ -51,6 +48,69 @@ proof fn dependents_are_cut_off(saved: Disk, decision: Decision, dependents: [Ca
       if depends_on(call.command, other.id) { other.id.number < call.id.number }
     }
   }
+}
+
+// What a cancel takes out of the queue is fit to join the withdrawn commands.
+proof fn dependents_follow(saved: Disk, cancelled: Call, dependents: [Call]) {
+  require saved.pending.has(cancelled)
+  require dependents == saved.pending
+    .filter(call => call != cancelled)
+    .filter(call => is_stranded(call, cancelled.id, dependents))
+
+  spec all = [cancelled] + dependents
+  claim is_oldest_first(all)
+  claim every call in all { saved.pending.has(call) and not saved.withdrawn.has(call) }
+  claim every call in all {
+    is_cut_off(call, all, saved.heard, saved.cancels + [cancelled.id.number])
+  }
+
+  claim every call in dependents { is_built_on(call, cancelled.id, dependents) }
+
+  prove every other in all { saved.pending.has(other) }
+  prove every other in all { not was_accepted(saved.heard, other.id) } by {
+    verdict_is_final(saved.heard, other.id)
+  }
+
+  prove every call in dependents {
+    every other in all {
+      if depends_on(call.command, other.id) { other.id.number < call.id.number }
+    }
+  }
+
+  prove is_oldest_first(dependents)
+
+  // Each link leads back to an earlier command, so the first dependent's is to the cancelled one.
+  prove if dependents.size > 0 { cancelled.id.number < dependents[0].id.number }
+}
+
+// What a cancel leaves in the queue still has all that it depends on.
+proof fn the_rest_stand(saved: Disk, cancelled: Call, rest: [Call], dependents: [Call]) {
+  require is_split(saved.pending.filter(call => call != cancelled), cancelled.id, rest, dependents)
+
+  claim every call in rest {
+    every id: Id {
+      if depends_on(call.command, id) { was_accepted(saved.heard, id) or is_ahead(id, call, rest) }
+    }
+  }
+
+  prove every call in rest {
+    saved.pending.has(call) and not is_stranded(call, cancelled.id, dependents)
+  }
+
+  prove every other in saved.pending {
+    other == cancelled or rest.has(other) or dependents.has(other)
+  }
+}
+
+// A queue has no command twice.
+proof fn leaves_the_others(calls: [Call], at: Int) {
+  require is_oldest_first(calls) and 0 <= at < calls.size
+
+  claim calls.filter(call => call != calls[at]) == calls[..at] + calls[at + 1..]
+
+  prove calls == calls[..at] + [calls[at]] + calls[at + 1..]
+  prove calls[..at].filter(call => call != calls[at]) == calls[..at]
+  prove calls[at + 1..].filter(call => call != calls[at]) == calls[at + 1..]
 }
 
 // There's only one way to put the pending and the withdrawn commands in order.
@@ -68,12 +128,18 @@ proof fn lists_the_undecided(saved: Disk, calls: [Call]) {
 }
 
 // Commands stay cut off as long as each of them is still withdrawn, or has failed.
-proof fn still_cut_off(calls: [Call], heard: [Decision], withdrawn: [Call], later: [Decision]) {
-  require every call in calls { is_cut_off(call, calls, heard) }
+proof fn still_cut_off(
+  calls: [Call],
+  heard: [Decision],
+  withdrawn: [Call],
+  later: [Decision],
+  cancels: [Int],
+) {
+  require every call in calls { is_cut_off(call, calls, heard, cancels) }
   require every call in calls { withdrawn.has(call) or has_failed(later, call.id) }
   require heard.is_prefix_of(later)
 
-  claim every call in calls { is_cut_off(call, withdrawn, later) }
+  claim every call in calls { is_cut_off(call, withdrawn, later, cancels) }
 }
 
 // A command is kept, retried or discarded at most once in all, and never while it's pending.
@@ -99,4 +165,21 @@ proof fn number_is_free(call: Call, kept: Map<Int, Kept>, given: [Call]) {
   require is_among(call, given) and times_kept(call, kept) == 0
 
   claim not kept.has(call.id.number)
+}
+
+// The log is never ahead of a client, and stays right if a command that isn't in it is cancelled.
+pub proof fn log_is_behind(saved: Disk, log: [Decision]) {
+  require can_hear(saved, log)
+
+  claim count_from(log, saved.name) <= saved.given.size
+  claim every number: Int {
+    if number > count_from(log, saved.name) {
+      answers(log, saved.name, saved.given, saved.cancels + [number])
+    }
+  }
+
+  verdict_is_final(log, Id { author: saved.name, number: saved.issued + 1 })
+  prove every decision in log { decision.id.number <= count_from(log, decision.id.author) } by {
+    verdict_is_final(log, decision.id)
+  }
 }
