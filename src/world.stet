@@ -5,7 +5,7 @@ import ./board { Board }
 import ./client { Client, Notice, can_hear, is_among, says_if_cancelled }
 import ./commands { Call, Id }
 import ./events { Entry, Event }
-import ./history { count_from, is_board_after }
+import ./history { count_from, is_board_after, verdict_is_final, was_accepted }
 import ./kept { queued_calls }
 import ./messages { Decision, Patch, Request, is_part_of }
 import ./network { Faults, Message, Network }
@@ -196,6 +196,19 @@ pub fn World.cancel(edit self, name: Str, number: Int) {
   } else {
     @record(name, :refused(label, "that command can't be cancelled"))
   }
+}
+
+// Nothing that a user was told is cancelled ever takes effect.
+pub proof fn cancelled_stays_undone(world: World, name: Text, call: Call) {
+  require world.devices.has(name)
+  require any notice in told_to(name, world.taken) + told_to(name, world.entries) {
+    notice is :cancelled(named, dependents) and (call == named or dependents.has(call))
+  }
+
+  claim not was_accepted(log_of(world.server), call.id)
+
+  client.never_accepts_withdrawn(saved_by(world.devices[name]), log_of(world.server))
+  verdict_is_final(log_of(world.server), call.id)
 }
 
 // Follows up the commands that a client has just saved. Only those are sent, and it doesn't ask for

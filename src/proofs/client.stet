@@ -183,3 +183,33 @@ pub proof fn log_is_behind(saved: Disk, log: [Decision]) {
     verdict_is_final(log, decision.id)
   }
 }
+
+// Whatever else the server's log comes to have, it doesn't accept what a client has withdrawn.
+pub proof fn never_accepts_withdrawn(saved: Disk, log: [Decision]) {
+  require saved.heard.is_prefix_of(log) and is_in_order(log)
+  require answers(log, saved.name, saved.given, saved.cancels)
+
+  claim every call in saved.withdrawn { not was_accepted(log, call.id) }
+
+  if log.size == saved.heard.size {
+    prove every call in saved.withdrawn { not was_accepted(log, call.id) } by {
+      verdict_is_final(log, call.id)
+    }
+  } else {
+    spec before = log[..log.size - 1]
+    spec last = log[log.size - 1]
+    never_accepts_withdrawn(saved, before)
+    prove log == before + [last]
+    prove every other in saved.withdrawn {
+      if last.id.author == saved.name and other.id.number < last.id.number {
+        has_failed(before, other.id)
+      }
+    } by {
+      verdict_is_final(before, other.id)
+    }
+
+    prove every call in saved.withdrawn {
+      if call.id == last.id { last.verdict is :withdrawn }
+    }
+  }
+}
