@@ -107,10 +107,6 @@ proof fn leaves_the_others(calls: [Call], at: Int) {
   require is_oldest_first(calls) and 0 <= at < calls.size
 
   claim calls.filter(call => call != calls[at]) == calls[..at] + calls[at + 1..]
-
-  prove calls == calls[..at] + [calls[at]] + calls[at + 1..]
-  prove calls[..at].filter(call => call != calls[at]) == calls[..at]
-  prove calls[at + 1..].filter(call => call != calls[at]) == calls[at + 1..]
 }
 
 // There's only one way to put the pending and the withdrawn commands in order.
@@ -179,9 +175,7 @@ pub proof fn log_is_behind(saved: Disk, log: [Decision]) {
   }
 
   verdict_is_final(log, Id { author: saved.name, number: saved.issued + 1 })
-  prove every decision in log { decision.id.number <= count_from(log, decision.id.author) } by {
-    verdict_is_final(log, decision.id)
-  }
+  prove every decision in log { decision.id.number <= count_from(log, decision.id.author) }
 }
 
 // Whatever else the server's log comes to have, it doesn't accept what a client has withdrawn.
@@ -199,17 +193,12 @@ pub proof fn never_accepts_withdrawn(saved: Disk, log: [Decision]) {
     spec before = log[..log.size - 1]
     spec last = log[log.size - 1]
     never_accepts_withdrawn(saved, before)
-    prove log == before + [last]
     prove every other in saved.withdrawn {
       if last.id.author == saved.name and other.id.number < last.id.number {
         has_failed(before, other.id)
       }
     } by {
       verdict_is_final(before, other.id)
-    }
-
-    prove every call in saved.withdrawn {
-      if call.id == last.id { last.verdict is :withdrawn }
     }
   }
 }
