@@ -5,7 +5,7 @@ set -eu
 # Each queued command is reported to its user exactly once.
 check_reports() {
   queued=$(grep -c ' queued ' out)
-  reported=$(grep -cE ' (confirmed|REJECTED|withdrawn with it:) ' out)
+  reported=$(grep -cE ' (confirmed|REJECTED|withdrawn with it:|cancelled) ' out)
   test "$queued" -gt 0
   test "$queued" = "$reported"
 }
@@ -40,6 +40,16 @@ check_reports
 test "$(grep -c ' discarded ' out)" = 2000
 grep -q ' nothing is kept$' out
 grep -q '^Commands: 3001 accepted, 1 rejected, 4000 withdrawn$' out
+
+# Of 4,000 commands, 200 cancels take two each, and one takes the rest, which are then retried.
+{
+  printf 'clients ann bob\noffline bob\nbob: create P\n'
+  for task in $(seq 2000); do printf 'bob: add P/%s\nbob: assign P/%s to bob\n' $task $task; done
+  for task in $(seq 200); do printf 'bob: cancel %s\n' $((2 * task)); done
+  printf 'bob: cancel 1\nbob: retry 1 as Q\n'
+} | "$PROGRAM" play - > out
+check_reports
+grep -q '^Commands: 3601 accepted, 0 rejected, 4001 withdrawn$' out
 
 # Whatever fails, no command is queued again twice, or both queued again and discarded.
 "$PROGRAM" random --steps 20000 --retries 30 --crashes 10 > out
