@@ -9,6 +9,7 @@ clients over a bad network, with crashes, and prints each screen's changes and e
     tmp/main play examples/offline.txt
     tmp/main play examples/race.txt --loss 50 --jitter 200 --seed 3
     tmp/main play examples/retry.txt
+    tmp/main play examples/cancels/slip.txt
     tmp/main random --clients 4 --steps 100 --crashes 10 --retries 30
 
 Each line has the time in milliseconds, the node, and what happened. Rows of a screen come (`+`), go
@@ -49,6 +50,7 @@ alone, in any mix. See examples/.
 | `ann: move P/T to Q` | Moves a task, if Q has none with that title |
 | `ann: delete P/T` | Deletes a task, unless it's assigned to someone else, or done by someone else and ann's screen didn't show that |
 | `ann: delete P` | Deletes a project, if it's empty |
+| `ann: cancel 1` | Takes back ann#1 and the commands that depend on it, if it's pending and hasn't been sent |
 | `ann: kept` | Lists ann's kept work, by number |
 | `ann: discard 1` | Forgets ann#1 and those kept with it |
 | `ann: retry 1` | Gives them again, in order, as new commands |
@@ -60,8 +62,8 @@ alone, in any mix. See examples/.
 | `settle` | Waits until every client that can reach the server has caught up |
 
 ## Kept work
-A client keeps each rejected command under its number, with its reason and the commands that were
-withdrawn with it. Kept work outlives crashes, and has no effect on any screen. The steps that deal
+A client keeps each rejected or cancelled command under its number, with its reason and the commands
+that went with it. Kept work outlives crashes, and has no effect on any screen. The steps that deal
 with it take 1 ms each, and work offline. A number is from 1 to 4294967295.
 
 In examples/retry.txt, bob's `create Launch` loses to ann's, so he puts his work into her project.
@@ -90,15 +92,34 @@ A step is refused, and changes nothing, for the first of these that applies: the
 nothing is kept under that number (being kept with another doesn't count), that command can't be
 retried that way, or the project of `into` doesn't exist. examples/retries/ shows each of them.
 
+## Cancelling
+In examples/cancels/slip.txt, bob is offline, and takes back a slip with `cancel 1`:
+
+    4  bob     cancelled bob#1 `create Lanuch`
+    4  bob       cancelled with it: bob#2 `add Lanuch/Docs`
+    4  bob       cancelled with it: bob#4 `assign Lanuch/Docs to bob`
+    4  bob       - Lanuch
+    4  bob       - Lanuch/Docs (assigned to bob)
+
+His other commands stay pending, even if they no longer work. The cancelled ones are kept under 1,
+with the reason `it was cancelled`, so he can `retry 1 as Launch` or `discard 1`. A cancel takes
+1 ms, outlives crashes and sends no message of its own. The server withdraws each of the commands in
+its turn, and bob hears no more of them. Made-up users never cancel.
+
+**A command that has been sent can't be cancelled,** since the server may have accepted it. An
+online client sends each command at once, so this is mostly for work that's done offline. A cancel is
+refused with `the app isn't running` if the client has crashed, and otherwise with
+`that command can't be cancelled` unless the command is pending and unsent.
+
 ## The code
 The nodes' rules do no input or output. They're in src/: `board` has the commands' rules, `messages`
 the protocol, `server` and `client` the two kinds of node, and `kept` what a retried command means.
 `world` runs them over `network`. `history` has the terms in which the claims describe a log, and
 proofs/ has the client's lemmas.
 
-A restart replays the server's whole log, and each patch redraws a whole list, so the time for a run
-grows faster than its length. 100,000 random steps take about 8 seconds and 250,000 about 50. Adding
-5,000 tasks takes about 5. A `wait` plays every heartbeat, so a week's takes about 2.
+A restart replays the server's whole log, and each patch or cancel redraws a whole list, so the time
+for a run grows faster than its length. 100,000 random steps take about 8 seconds and 250,000 about
+50. Adding 5,000 tasks takes about 5. A `wait` plays every heartbeat, so a week's takes about 2.
 
 ## What's proved
 These hold for every call that returns, in any run, whatever is lost, repeated or delayed, and
@@ -118,8 +139,8 @@ whoever crashes. No proof says that a run ends, or that it never stops with an e
 - It decides a command when it's the next from its client, and otherwise ignores it. Its log has
   each client's commands in order, with no gap and no repeat, and none that its user didn't give. A
   restart keeps the log.
-- It withdraws a command just when that depends on one that was rejected or withdrawn. Any other
-  verdict is the list's ruling, with its change or its reason.
+- It withdraws a command just when that was cancelled, or depends on one that was rejected or
+  withdrawn. Any other verdict is the list's ruling, with its change or its reason.
 
 **A client**
 - Its view always equals its last server state with its pending commands replayed in the order that
@@ -136,9 +157,17 @@ whoever crashes. No proof says that a run ends, or that it never stops with an e
 - Each command that it queued is either pending or in exactly one notice, and each notice is true.
   A notice stays saved until it's told to its user, and none is told twice.
 
+**Cancelling**
+- A running client allows a cancel just when the command is pending and it has it down as unsent.
+  Otherwise it's left as it was. A command that's down as unsent is in no message that's on its way,
+  and the server hasn't decided it. That it stays down as unsent until it's sent is only tested.
+- A cancel takes out of the queue just that command and those that depend on it, directly or through
+  each other. It saves one notice with those, and keeps them under that number as cancelled.
+- The server never accepts a command that its user was told is cancelled.
+
 **Kept work**
-- Each rejected or withdrawn command is kept, unchanged, until a retry queues or replaces it or it's
-  discarded. Only one of those happens to it, and only once. No other command is kept.
+- Each rejected, withdrawn or cancelled command is kept, unchanged, until a retry queues or replaces
+  it or it's discarded. Only one of those happens to it, and only once. No other command is kept.
 - A discard forgets just what's under its number. A retry queues or replaces only commands that are
   under its number. If the client refuses either step, it's left as it was.
 - A retried command asks for the same thing as the kept one, of the same projects and tasks or the
@@ -162,6 +191,7 @@ the other tests check what the proofs leave out:
 - Which commands a retry tries and in what order, which are kept with which, and that `as` and
   `into` reach the first and no other. Also that a retry is refused only for one of the four
   reasons, and that a command stays kept only if the screen refuses it or one that it depends on.
+- That a `cancel` step reaches its client with its number, and sends no message.
 - Which reason is given when several are true, or when a name isn't on the screen.
 - That a long outage is quick to run, and that only a few copies of anything are on their way.
 - What's printed: the wording, and that the changes add up to the right screen. So it's only tested
