@@ -122,18 +122,24 @@ for a run grows faster than its length. 100,000 random steps take about 8 second
 50. Adding 5,000 tasks takes about 5. A `wait` plays every heartbeat, so a week's takes about 2.
 
 ## What's proved
-These hold for every call that returns, in any run, whatever is lost, repeated or delayed, and
-whoever crashes. No proof says that a run ends, or that it never stops with an error.
+These hold in any run, whatever is lost, repeated or delayed, and whoever crashes. They're about
+what the server and the clients do with what they're given. Getting a script's steps to them, and
+printing what happens, are only tested. No proof says that a run ends, or that it never stops with
+an error.
+
+A client's *view* is the list that its screen is drawn from. A *notice* tells a user how a command
+ended. The server's *log* is its verdicts, in order.
 
 **The list**
 - No task is without its project. No two projects share a name, and no two tasks in a project share
   a title. So a name that's looked up on a screen finds the one thing of that name, if there is one.
-- A command depends on just the projects and tasks that its user named. `P/T` names both P and T.
+- A typed command depends on just the projects and tasks that it names. `P/T` names both P and T.
 - The list refuses a command only for a reason that's true, and allows it if there's no such reason.
   It then makes the change that was asked for. A task can be assigned just when it's unclaimed.
 - On the server, nobody else's command takes or deletes a task that's assigned to you.
-- On the server, a task that you finished stays done by you until you delete it, or someone does
-  whose delete says that they saw it as done by you.
+- On the server, a task that you finished stays done by you until it's deleted. Someone else's
+  delete works only if it says that they saw the task as done by you. A typed delete says so just
+  when their view showed that.
 
 **The server**
 - It decides a command when it's the next from its client, and otherwise ignores it. Its log has
@@ -144,12 +150,11 @@ whoever crashes. No proof says that a run ends, or that it never stops with an e
 
 **A client**
 - Its view always equals its last server state with its pending commands replayed in the order that
-  they were given, including after a restart. That state is the one that the server had at the
-  client's version.
-- It queues a typed command just when its view allows it, and never uses an id twice. A typed delete
-  says that its task was seen as done by someone just when the view had it so as it was queued.
-- The request that it makes for a heartbeat has all its commands that it has no verdict for, oldest
-  first, including the withdrawn ones, and no others.
+  they were given, including after a restart. That state is one that the server really had.
+- Once a typed command's names have been looked up, it's queued just when the view allows it. No
+  number is used twice.
+- The request that it makes at each heartbeat has just the commands that it has no verdict for,
+  oldest first, including the withdrawn and cancelled ones.
 - Each verdict that it gets is for the oldest of those, and it withdraws the same commands as the
   server does.
 - When it learns of a rejection, it takes out of its queue just the commands that depend on it,
@@ -158,9 +163,10 @@ whoever crashes. No proof says that a run ends, or that it never stops with an e
   A notice stays saved until it's told to its user, and none is told twice.
 
 **Cancelling**
-- A running client allows a cancel just when the command is pending and it has it down as unsent.
-  Otherwise it's left as it was. A command that's down as unsent is in no message that's on its way,
-  and the server hasn't decided it. That it stays down as unsent until it's sent is only tested.
+- A cancel is allowed only if the command is pending, is in no message that's on its way, and hasn't
+  been decided. A refused cancel changes nothing.
+- A running client lets you cancel any pending command that's still marked as unsent. That the mark
+  stays until the command is really sent is only tested.
 - A cancel takes out of the queue just that command and those that depend on it, directly or through
   each other. It saves one notice with those, and keeps them under that number as cancelled.
 - The server never accepts a command that its user was told is cancelled.
@@ -170,11 +176,11 @@ whoever crashes. No proof says that a run ends, or that it never stops with an e
   it or it's discarded. Only one of those happens to it, and only once. No other command is kept.
 - A discard forgets just what's under its number. A retry queues or replaces only commands that are
   under its number. If the client refuses either step, it's left as it was.
-- A retried command asks for the same thing as the kept one, of the same projects and tasks or the
-  latest that its client has down as put in their place, apart from a name or destination that it's
-  given. What's put down for a creation is the command that's queued for it, or the project that
-  it's given. That the client remembers those from one command to the next is only tested.
-- A retried delete says that its user saw just what the kept one said.
+- A retried command asks for the same thing as the kept one, apart from what `as` or `into` changes.
+  It acts on the same projects and tasks, or on what retries have put in their place: a retried
+  `create` or `add`, or the project that `into` gave for a `create`. That the client remembers those
+  replacements from one command to the next is only tested.
+- Retrying a delete never counts as seeing that its task was finished.
 
 **Catching up**
 - If `settle` returns, and the script hasn't left the server crashed, then each client that the
@@ -186,12 +192,15 @@ Whole runs with random faults are compared with a separate, plain model (src/mod
 the other tests check what the proofs leave out:
 - That requests are sent and answered, so that every command is decided in the end, every notice is
   told, and a run ends.
-- That a user's words become the right command. Only looking up each name, what the command
-  depends on, and what a delete says that its user saw, are proved.
+- That a user's words become a command whenever their names are on the screen, and the right one.
+  Only looking up each name, what the command depends on, and what a delete says that its user saw,
+  are proved.
+- That a `cancel`, `retry` or `discard` reaches its client with the right number, and that a cancel
+  sends no message.
+- That rejected work is kept under the rejected command's number, with the server's reason.
 - Which commands a retry tries and in what order, which are kept with which, and that `as` and
   `into` reach the first and no other. Also that a retry is refused only for one of the four
   reasons, and that a command stays kept only if the screen refuses it or one that it depends on.
-- That a `cancel` step reaches its client with its number, and sends no message.
 - Which reason is given when several are true, or when a name isn't on the screen.
 - That a long outage is quick to run, and that only a few copies of anything are on their way.
 - What's printed: the wording, and that the changes add up to the right screen. So it's only tested
@@ -199,5 +208,5 @@ the other tests check what the proofs leave out:
 - The options, reading scripts with any line ends, and the simulation's clock, faults and crashes.
   Of the network, it's proved only that it never makes up or alters a message.
 
-One rule is checked as it runs: at the end, what was drawn on each screen equals the server's list.
-A failure stops the program. The disks are simulated, and a save is all or nothing.
+One rule is checked as it runs: at the end, the view that each client last drew equals the server's
+list. A failure stops the program. The disks are simulated, and a save is all or nothing.
