@@ -36,3 +36,43 @@ Each of these follows README.md or NOTES.md, but could hurt a user. `;` stands f
    for 5,000. Cancelling 5,000 queued adds one by one, newest first, took 51 s, against 3 s for
    2,000. A week's `wait` with 50 idle clients took 41 s. Other runs shared the machine. An earlier
    ticket accepted the time that long runs take, so these aren't counted as bugs.
+
+## 2027-01-07, a second review, of what the first left out
+**No bug was found.**
+
+### What was tried
+- The middle of runs with faults, where the first review checked how they ended. A separate checker
+  read each transcript. Every screen had to be a state that the server had had, with the pending
+  commands replayed on it. It worked out every verdict, reason, retry and cancel for itself.
+  - 6,000 `random` runs, with and without `--retries`, and up to 95% loss, 99% duplicates and 90%
+    crashes. 5,974 matched. It gave up on 26, where it couldn't tell which state a client held.
+  - 2,000 scripts under the same faults, grown a step at a time so that few steps are refused. All
+    matched. Of their 4,953 cancels, 1,273 were online, and 118 also took back a dependent that had
+    been sent. No cancel of a pending command that was certainly unsent was refused.
+  - As a check on the checker, a line was dropped from each of 200 transcripts. None of those passed.
+- The tickets' promise that other runs print what they did before, about as fast. 4,300 runs gave
+  the same bytes as builds from before `retry` or `cancel`, and four long runs took about as long.
+- The measured rates of loss, duplicates and crashes, and the spread of the jitter.
+- Options that are repeated, misplaced or past their limits, odd file names, UTF-16, closed input
+  and output, non-blocking pipes, and a script that arrives in pieces, cut within an é and a CR LF.
+- 5,000 rejections at once, a chain of 5,000 stand-ins, a restart after each of 2,000 queued
+  commands, a 10 MB name, ten million comments, and 200 clients at 99% loss and crashes. None took
+  more than about 6 s.
+
+### For the owner to decide
+The first review's four points are still open. These also follow README.md or NOTES.md.
+
+5. **A late delete removes a task that someone has since moved to keep it.** With Old/T and Keep on
+   both screens: `offline ann; ann: delete Old/T; bob: move Old/T to Keep; settle; online ann`.
+   Keep/T is deleted. ann is told ``confirmed … `delete Old/T` ``, and her screen never shows the
+   move. Had bob claimed or finished the task, her delete would have been rejected.
+6. **`settle` doesn't wait for a message that's on its way from a client that has gone offline.**
+   `clients ann bob; ann: create P; offline ann; settle; bob: add P/T` refuses bob's add with
+   `the project doesn't exist`, and the server accepts P 9 ms later. The script needs a `wait`.
+7. **Steps can be skipped without a word if their line end is missing or unusual.** The one line
+   `clients ann bob ann: create P` is read as five clients, and so it is with a form feed after
+   `bob`. A comment that ends in U+2028 hides the step after it. Each prints an empty list, and
+   exits with 0.
+8. **Reconnecting under a long delay takes a lot of memory.** With the server down and
+   `--jitter 100000`, 3,000 adds that were each followed by `offline bob; online bob` took 1.8 GB.
+   An earlier ticket accepted a catch-up for each reconnection.
