@@ -42,6 +42,14 @@ test "someone else's finished task is deleted only by a user who saw it as done"
   })
 }
 
+test "a task is deleted only from the project where its user saw it" with scenarios {
+  name = each("moved", "move-cancelled", "moved-and-more", "moved-replayed")
+  with_tool(() => {
+    expect run_command("play -", input: delete_example("{name}.txt"))
+      == CommandResult { stdout: delete_example("{name}.out") }
+  })
+}
+
 fn retry_example(name: Str) -> Text {
   (_, bytes) = retries.first_where(file => file.0 == name) else panic("no example {name}")
   bytes.utf8_lossy()

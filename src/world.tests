@@ -337,6 +337,29 @@ fn World.ann_does(edit self, lines: [Str]) {
   @settle()
 }
 
+test "a delete doesn't reach its task in a new project that has the old one's name" {
+  var world = pair()
+  world.ann_does(["create Old", "create Keep", "add Old/T"])
+  world.set_online("bob", false)
+  world.say("bob", "delete Old/T")
+  world.ann_does(["move Old/T to Keep", "delete Old", "create Old", "move Keep/T to Old"])
+  expect screen.rows(world.finish()) == ["Keep", "Old", "Old/T (unclaimed)"]
+  expect world.answer("kept") == ["kept bob#1 `delete Old/T`: the task is now in Old"]
+}
+
+test "a retried delete is rejected if its task moves again" {
+  var world = pair()
+  world.ann_does(["create A", "create B", "add A/x"])
+  for (line, move) in [("delete A/x", "move A/x to B"), ("retry 1", "move B/x to A")] {
+    world.say("ann", move)
+    world.say("bob", line)
+    world.settle()
+  }
+
+  expect world.answer("kept") == ["kept bob#2 `delete B/x`: the task is now in A"]
+  expect screen.rows(world.finish()) == ["A", "A/x (unclaimed)", "B"]
+}
+
 test "a retry queues the commands once, in one message, and redraws after its lines" {
   var world = after_clash(["create A", "add A/x", "assign A/x to bob"])
   world.ann_does(["delete A"])
