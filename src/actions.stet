@@ -1,5 +1,5 @@
 // Commands as a user puts them, with names where a Command has ids.
-import ./board { Board, Reason, is_as_seen }
+import ./board { Board, Reason, is_as_seen, is_located }
 import ./commands { Command, Id, TaskRef, depends_on }
 
 // A slash separates a project from a task, and a space separates words.
@@ -105,7 +105,7 @@ pub fn Action.resolve(self, view: Board) -> Command {
     every id: Id { depends_on(result, id) == is_named(id, self, view) }
   }
 
-  claim if succeeds { is_as_seen(result, view) }
+  claim if succeeds { is_located(result, view) and is_as_seen(result, view) }
 
   match self {
     :create(project) => :create_project(project)

@@ -80,9 +80,21 @@ pub fn Board.run(edit self, id: Id, command: Command) -> ignorable Ruling {
     }
   }
 
+  // This holds on the server and in a replay alike.
+  claim removes_only_where_seen(command, old self, self)
+
   ruling = @ruling(id, command)
   if ruling is :allowed(change) { @apply(change) }
   ruling
+}
+
+// Whether any task that has gone was deleted by this command, from where its user saw it.
+pub spec fn removes_only_where_seen(command: Command, before: Board, after: Board) -> Bool {
+  every id, task in before.tasks {
+    if not after.tasks.has(id) {
+      command is :delete_task(target, _) and target.id == id and target.seen_in == task.project
+    }
+  }
 }
 
 // What `run` would leave, for claims to refer to. To a proof, it's none if memory would run out.
@@ -134,6 +146,13 @@ pub spec fn named_task(command: Command) -> TaskRef? {
     :create_project(_) | :delete_project(_) | :add_task(_, _) => none
     :assign(task, _) | :release(task) | :finish(task) | :move(task, _) | :delete_task(task, _) =>
       task
+  }
+}
+
+// Whether a command says truly which project its task is in, if that task is on this board.
+pub spec fn is_located(command: Command, view: Board) -> Bool {
+  if named_task(command) is some(target) and view.tasks.get(target.id) is some(task) {
+    target.seen_in == task.project
   }
 }
 

@@ -2,7 +2,7 @@
 part proofs/client
 
 import ./actions { Name, Way }
-import ./board { Board, Reason, is_as_seen, named_task }
+import ./board { Board, Reason, is_as_seen, is_located }
 import ./commands { Call, Command, Id, depends_on }
 import ./history {
   answers, count_from, has_failed, is_answer, is_board_after, is_doomed, is_in_order, is_made_by,
@@ -224,10 +224,8 @@ pub fn Client.new(name: Str) -> Client {
 
 // Shows a command's effect and queues it. Fails with the reason if the view doesn't allow it.
 fn Client.queue(edit self, command: Command, label: Str) -> Call {
-  // The view has all that the command names, unless it refuses the command anyway.
-  proved require if named_task(command) is some(task) and @view.tasks.has(task.id) {
-    @view.projects.has(task.seen_in)
-  }
+  // Whether it's typed or retried, the server takes its word for where its user saw its task.
+  proved require is_located(command, @view)
 
   call = Call { id: Id { author: @saved.name, number: @saved.issued + 1 }, command, label }
   if @view.run(call.id, command) is :refused(reason) { fail reason }
@@ -249,12 +247,8 @@ spec fn only_adds_unsent(before: Disk, after: Disk) -> Bool {
 
 // Queues a command that the user has just typed.
 pub fn Client.submit(edit self, command: Command, label: Str) -> Call {
-  proved require if named_task(command) is some(task) and @view.tasks.has(task.id) {
-    @view.projects.has(task.seen_in)
-  }
-
   // The server takes a delete's word for what its user saw.
-  proved require is_as_seen(command, @view)
+  proved require is_located(command, @view) and is_as_seen(command, @view)
 
   claim if succeeds {
     @saved.pending == old @saved.pending + [result]

@@ -1,5 +1,5 @@
 // The server, which has the last word. All that it saves is a log of its decisions.
-import ./board { Board }
+import ./board { Board, removes_only_where_seen }
 import ./commands { Call, Id }
 import ./history {
   count_from, has_failed, is_board_after, is_doomed, is_in_order, is_made_by, is_safe, stays_safe,
@@ -69,6 +69,8 @@ pub fn Server.decide(edit self, call: Call, is_cancelled: Bool = false) {
         and (call.id.author == person or seen_done_by == person)
     }
   }
+
+  claim removes_only_where_seen(call.command, old @board, @board)
 
   if not @is_due(call.id) { return }
 
