@@ -29,6 +29,8 @@
 11. A cancel takes back the command that I named and those that I built on it, and no others. None
     of them ever takes effect on the server.
 12. What I cancel stays kept until I retry or discard it.
+13. My delete removes a task only from the project where my screen showed it when I typed or retried
+    that delete, whatever is lost, repeated or delayed, and whoever crashes.
 
 ## Other rules
 - A command that the client's own copy refuses isn't queued. The user is told why at once, and the
@@ -43,7 +45,8 @@
   then rejected, what I did to it there is withdrawn too.
 - A command's names are looked up on its user's screen when it's given, and never again. A name that
   isn't there is refused, and the script goes on. So is a command for a client that has crashed.
-- A command follows its task. If the task turns out to be in another project, it acts on it there.
+- A command other than a delete follows its task. If the task turns out to be in another project, it
+  acts on it there.
 - Names are compared exactly, so Launch and launch are different projects. Names that only look
   alike, such as two spellings of é or one with a zero-width space, are different names too.
 - A script's assignee has to be one of its clients, and no client can be called `server`.
@@ -52,7 +55,13 @@
 - A delete of a task that bob finished is rejected with `the task was finished by bob`, unless it's
   bob's own or its user's screen showed the task as done by bob when it was given. What they see
   afterwards doesn't count, even in a retry, but they can type the delete again.
-- Replay follows that rule too, so the row is on the screen while such a delete is pending.
+- A delete of a task that's in another project is rejected with `the task is now in Keep`, whoever
+  moved it, unless the task is missing, someone else's or finished unseen, as those reasons come
+  first. A task that was moved away and back is deleted. A new project with the old name is another
+  project.
+- Replay follows those two rules too, so the row is on the screen while such a delete is pending.
+- A retried delete goes by where its task is once the retry's earlier commands have been queued, as
+  if they'd been typed one by one.
 - A rejected delete withdraws nothing. Later commands are judged with the task still there.
 - A command that depends on several rejected creations is reported with the first of them.
 - A command that a retry leaves kept under its own number can be retried like a rejected one, with

@@ -48,7 +48,7 @@ alone, in any mix. See examples/.
 | `ann: assign P/T to bob` | Assigns a task, if it's unclaimed |
 | `ann: release P/T`, `ann: finish P/T` | Gives up or finishes a task, if it's assigned to ann |
 | `ann: move P/T to Q` | Moves a task, if Q has none with that title |
-| `ann: delete P/T` | Deletes a task, unless it's assigned to someone else, or done by someone else and ann's screen didn't show that |
+| `ann: delete P/T` | Deletes a task, unless it's assigned to someone else, or done by someone else and ann's screen didn't show that, or no longer in P |
 | `ann: delete P` | Deletes a project, if it's empty |
 | `ann: cancel 1` | Takes back ann#1 and the commands that depend on it, if it's pending and hasn't been sent |
 | `ann: kept` | Lists ann's kept work, by number |
@@ -87,6 +87,8 @@ She has a Docs there too, so his stays kept, with its assignment, until he gives
 - One that the screen refuses stays kept, in its original words, under its own number and with the
   new reason. Those that depend on it are kept with it, and the rest go ahead.
 - Retrying doesn't count as seeing that a task was finished. To delete it anyway, type the delete.
+- A delete that was rejected because its task had moved is retried where the task is now, so
+  `delete Old/T` is queued as `delete Keep/T`.
 
 A step is refused, and changes nothing, for the first of these that applies: the app isn't running,
 nothing is kept under that number (being kept with another doesn't count), that command can't be
@@ -140,6 +142,9 @@ ended. The server's *log* is its verdicts, in order.
 - On the server, a task that you finished stays done by you until it's deleted. Someone else's
   delete works only if it says that they saw the task as done by you. A typed delete says so just
   when their view showed that.
+- On the server and in a replay, a task goes only by a delete of it, and only from the project that
+  the delete says its user saw it in. That's the project that their view had it in when the delete
+  was queued, whether it was typed or retried.
 
 **The server**
 - It decides a command when it's the next from its client, and otherwise ignores it. Its log has

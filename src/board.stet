@@ -39,6 +39,7 @@ pub type Reason =
   | not_assigned
   | assigned_to(Text)
   | finished_by(Text)
+  | moved_to(Text)
   | cancelled  // Its user took it back. No board gives this reason.
 
 pub Reason is Shown {
@@ -52,6 +53,7 @@ pub Reason is Shown {
       :not_assigned => "the task isn't assigned to anyone"
       :assigned_to(person) => "the task is assigned to {person}"
       :finished_by(person) => "the task was finished by {person}"
+      :moved_to(project) => "the task is now in {project}"
       :cancelled => "it was cancelled"
     }
   }
@@ -137,6 +139,10 @@ pub spec fn is_obstacle(reason: Reason, board: Board, author: Text, command: Com
         and seen_done_by != person
       else => false
     }
+    :moved_to(name) => command is :delete_task(target, _)
+      and board.tasks.get(target.id) is some(task)
+      and task.project != target.seen_in
+      and board.projects.get(task.project) == name
     :cancelled => false
   }
 }
@@ -225,6 +231,7 @@ pub fn Board.ruling(self, id: Id, command: Command) -> Ruling {
         :assigned(person) if person != id.author => :refused(:assigned_to(person))
         :done(person) if person != id.author and seen_done_by != person =>
           :refused(:finished_by(person))
+        _ if task.project != target.seen_in => :refused(:moved_to(@projects[task.project]))
         else => :allowed(:remove_task(target.id))
       }
     }

@@ -60,6 +60,16 @@ test "a finished task is deleted only by its finisher, or by someone who saw who
   }
 }
 
+test "a task is deleted only where it was seen, and any other reason comes first" {
+  delete = Command.delete_task(seen(docs, each(website, unknown)), none)
+  status = each(Status.unclaimed, Status.assigned("bob"), Status.done("bob"))
+  expect refusal(sample(status), delete) == :moved_to("Launch")
+  expect refusal(sample(:assigned("cy")), delete) == :assigned_to("cy")
+  expect refusal(sample(:done("cy")), delete) == :finished_by("cy")
+  expect refusal(sample(:done("cy")), :delete_task(seen(docs, website), "cy"))
+    == :moved_to("Launch")
+}
+
 test "only an empty project is deleted" {
   var board = sample()
   expect board.attempt(:delete_project(launch)) == :has_tasks

@@ -11,8 +11,8 @@ pub Id is Shown {
   fn text(self) -> Text { "{@author}#{@number}" }
 }
 
-// A task, and the project that its user saw it in. The command follows the task if that has since
-// moved, so the project only counts as something that the command depends on.
+// A task, and the project that its user saw it in, which the command depends on too. A delete works
+// only if the task is there. Any other command follows the task if that has since moved.
 pub data TaskRef { id: Id, seen_in: Id }
 
 pub type Command =

@@ -15,6 +15,7 @@ test "a rejection is printed with its reason, and every command that's withdrawn
     (Reason.not_assigned, "the task isn't assigned to anyone"),
     (Reason.assigned_to("bob"), "the task is assigned to bob"),
     (Reason.finished_by("bob"), "the task was finished by bob"),
+    (Reason.moved_to("A"), "the task is now in A"),
   )
 
   dependents = List.filled_by(each(0, 1, 20), at => labeled(at + 2, "then {at}"))

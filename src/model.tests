@@ -46,7 +46,16 @@ fn named_ids(command: Command) -> List<Id> {
   }
 }
 
+// That a deleted task is somewhere else is the last reason to give.
 fn Model.objection(self, items: [Item], call: Call) -> Reason? {
+  if @objection_anywhere(items, call) is some(reason) { return reason }
+
+  :delete_task(target, _) = call.command else return none
+  project = try item_with(items, target.id).parent
+  if project == target.seen_in { none } else { :moved_to(item_with(items, project).name) }
+}
+
+fn Model.objection_anywhere(self, items: [Item], call: Call) -> Reason? {
   for position, id in needed_ids(call.command) {
     if not items.any(item => item.id == id) {
       is_project = position == 1 or call.command is :delete_project(_) | :add_task(_, _)
