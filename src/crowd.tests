@@ -172,6 +172,40 @@ test "any cancels, among retries and whether or not it's too late, agree with th
   model.follow_to_the_end(edit run)
 }
 
+// What a user may do in a turn, with one task that's in P or Q. `_` is the user.
+table Tug   | steps: Str {
+  move_away | "_: move P/T to Q"
+  move_back | "_: move Q/T to P"
+  delete    | "_: delete P/T\n_: delete Q/T"
+  undo_move | "offline _\n_: move P/T to Q\n_: delete Q/T\n_: cancel NEXT"
+  remake    | "_: move P/T to Q\n_: delete P\n_: create P\n_: move Q/T to P"
+  take_it   | "_: assign P/T to _\n_: assign Q/T to _"
+  add_again | "_: add P/T"
+  retry     | "_: retry KEPT"
+  drop_out  | "offline _"
+  come_back | "online _\nsettle"
+  crash     | "crash _\nrestart _"
+}
+
+test "any race to move and delete one task agrees with the model" (
+  turns: List<(Bool, Tug, u8)>,
+  faults: Faults,
+  seed: Int,
+) {
+  set_time_limit(120s)
+  var run = World(["ann", "bob"], faults, seed), model = Model()
+  model.play(edit run, "ann: create P\nann: create Q\nann: add P/T\nsettle\noffline ann")
+  for (is_ann, turn, pause) in turns {
+    name = if is_ann { "ann" } else { "bob" }
+    next = model.next_number(name)
+    kept = model.kept_by(name).last()?.call.id.number else next
+    steps = turn.steps.replace("NEXT", "{next}").replace("KEPT", "{kept}").replace("_", name)
+    model.play(edit run, "{steps}\nwait {pause}")
+  }
+
+  model.follow_to_the_end(edit run)
+}
+
 fn Model.take_turn(edit self, edit run: World, turn: Recovery, choice: u8) {
   numbers = @kept_by("bob").map(work => work.call.id.number) + [Int(choice) + 1]
   steps = turn.steps.replace("#", "{numbers[Int(choice / 4) % numbers.size]}")

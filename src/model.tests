@@ -132,6 +132,10 @@ pub fn Model.pending(self, name: Str) -> List<Call> {
   @calls.filter(call => call.id.author == name and not @told.has(call.id))
 }
 
+pub fn Model.next_number(self, name: Str) -> Int {
+  @calls.count(call => call.id.author == name) + 1
+}
+
 // `version` is the one that the entry's client had at the time. Only steps on kept work use it.
 pub fn Model.observe(edit self, entry: Entry, version: Int) {
   match entry.event {
@@ -290,7 +294,7 @@ fn Model.retry(edit self, id: Id, way: Way<Name>, version: Int) -> List<Text> {
     }
 
     new_name: Text? = if original.id == id and way is :named(name) { name } else { none }
-    number = @calls.count(call => call.id.author == id.author) + 1
+    number = @next_number(id.author)
     command = pointed_at(original.command, ids, new_name, items)
     var call = Call { id: Id { author: id.author, number }, command, label: original.label }
     @seen[call.id] = @seen[original.id]
