@@ -63,6 +63,14 @@ test "rejected work is kept, and can be retried or discarded" with scenarios {
   })
 }
 
+test "a retried delete doesn't pass to a project that its user's work was put into" with scenarios {
+  name = each("into-delete", "chain-delete")
+  with_tool(() => {
+    expect run_command("play -", input: retry_example("{name}.txt"))
+      == CommandResult { stdout: retry_example("{name}.out") }
+  })
+}
+
 test "a bad number or name in a step on kept work makes a bad script" with scenarios {
   (input, line) = each(
     ("clients ann bob\nbob: kept\nbob: retry 4294967295 as P\nbob: discard 0\n", 4),

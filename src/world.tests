@@ -440,6 +440,21 @@ test "a project that took another's place may be rejected and replaced in its tu
   expect world.answer("retry 4")[1] == "queued bob#8 `move Home/x to A`, in place of bob#4"
 }
 
+test "a delete stays kept if its project went into one of its user's own, even one that's remade" {
+  var world = after_clash(["create A", "delete A"])
+  world.say("ann", "create C")
+  world.say("bob", "create C")
+  stays_kept = "kept bob#2 `delete A`: the project doesn't exist"
+  expect world.answer("retry 1 into C")[1..] == [stays_kept]
+
+  world.settle()
+  world.say("bob", "retry 3 as D")
+  world.stop("bob")
+  world.restart("bob")
+  expect world.answer("retry 2")[1..] == [stays_kept]
+  expect screen.rows(world.finish()) == ["A", "B", "C", "D"]
+}
+
 fn World.unsent(self) -> List<Int> {
   :up(running) = @devices["bob"].client else panic("bob isn't running")
   running.saved.unsent.keys()
