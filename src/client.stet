@@ -589,6 +589,11 @@ pub fn Client.retry(edit self, number: Int, way: Way<Name>) -> List<Outcome> {
     every outcome in result { sees_nothing_new(outcome) }
   }
 
+  // Whatever has been put in whose place, a delete never passes to someone else's project.
+  claim if succeeds {
+    every outcome in result { spares_others_projects(outcome) }
+  }
+
   work = @saved.kept.get(number) else fail Refusal.not_kept
   first_way = resolve_way(way, work.call.command, @view)
 
@@ -603,6 +608,7 @@ pub fn Client.retry(edit self, number: Int, way: Way<Name>) -> List<Outcome> {
     invariant @saved.given == old @saved.given + queued_in(outcomes)
     invariant only_adds_unsent(old @saved, @saved)
     invariant every outcome in outcomes { sees_nothing_new(outcome) }
+    invariant every outcome in outcomes { spares_others_projects(outcome) }
 
     if call.command.needs().filter_map(id => held.get(id)).min() is some(at) {
       :kept(refused) = edit outcomes[at] else panic("only a refused command holds others back")
@@ -625,6 +631,12 @@ pub fn Client.retry(edit self, number: Int, way: Way<Name>) -> List<Outcome> {
 spec fn sees_nothing_new(outcome: Outcome) -> Bool {
   if outcome is :queued(call, original) and call.command is :delete_task(_, seen_done_by) {
     original.command is :delete_task(_, seen_at_first) and seen_done_by == seen_at_first
+  }
+}
+
+spec fn spares_others_projects(outcome: Outcome) -> Bool {
+  if outcome is :queued(call, original) and call.command is :delete_project(project) {
+    call.command == original.command or project.author == call.id.author
   }
 }
 

@@ -172,6 +172,34 @@ test "any cancels, among retries and whether or not it's too late, agree with th
   model.follow_to_the_end(edit run)
 }
 
+// How bob replaces the `create` whose number is `#`. `_` is a new name.
+table Replacement | steps: Str {
+  plainly         | "bob: retry #"
+  renamed         | "bob: retry # as _"
+  merged          | "bob: create _\nbob: retry # into _"
+}
+
+test "a project's delete follows any chain of replacements, unless one of them was by `into`" (
+  chain: List<(Replacement, Bool)>,
+  is_kept_apart: Bool,
+) {
+  var run = World(["ann", "bob"], Faults {}, 1), model = Model(), creation = 1
+  model.play(edit run, "offline bob\nbob: create P\nbob: delete P")
+  if is_kept_apart { model.play(edit run, "bob: cancel 2") }
+  for at, (replacement, has_crash) in chain {
+    steps = replacement.steps.replace("#", "{creation}").replace("_", "P{at}")
+    model.play(edit run, "bob: cancel {creation}")
+    creation = model.next_number("bob")
+    model.play(edit run, steps)
+    if has_crash { model.play(edit run, "crash bob\nrestart bob") }
+  }
+
+  for work in model.kept_by("bob") { model.play(edit run, "bob: retry {work.call.id.number}") }
+
+  model.follow_to_the_end(edit run)
+  expect run.finish().projects.is_empty() == chain.all(link => link.0 is not :merged)
+}
+
 // What a user may do in a turn, with one task that's in P or Q. `_` is the user.
 table Tug   | steps: Str {
   move_away | "_: move P/T to Q"

@@ -286,7 +286,7 @@ fn Model.retry(edit self, id: Id, way: Way<Name>, version: Int) -> List<Text> {
     if original.id == id and way is :into(name) {
       project = project_called(items, name) else panic("no project {name}")
       if ids.pop() is none {
-        @put_in_place(id, project)
+        @put_in_place(id, project, is_for_deletes: false)
         continue
       }
 
@@ -307,7 +307,7 @@ fn Model.retry(edit self, id: Id, way: Way<Name>, version: Int) -> List<Text> {
     } else {
       call.label = wording(command, items)
       @add_call(call)
-      @put_in_place(original.id, call.id)
+      @put_in_place(original.id, call.id, is_for_deletes: true)
       lines.push("queued {call.id} `{call.label}`, in place of {original.id}")
     }
   }
@@ -315,9 +315,11 @@ fn Model.retry(edit self, id: Id, way: Way<Name>, version: Int) -> List<Text> {
   lines
 }
 
-fn Model.put_in_place(edit self, replaced: Id, stand_in: Id) {
-  for _, edit ids in @meant {
-    ids = ids.map(id => if id == replaced { stand_in } else { id })
+// A delete that's left out goes on meaning a project that will never exist.
+fn Model.put_in_place(edit self, replaced: Id, stand_in: Id, is_for_deletes: Bool) {
+  for call in @calls {
+    if call.command is :delete_project(_) and not is_for_deletes { continue }
+    @meant[call.id] = @meant[call.id].map(id => if id == replaced { stand_in } else { id })
   }
 }
 
