@@ -31,6 +31,7 @@
 12. What I cancel stays kept until I retry or discard it.
 13. My delete removes a task only from the project where my screen showed it when I typed or retried
     that delete, whatever is lost, repeated or delayed, and whoever crashes.
+14. A retried delete never removes a project because I put my work into it.
 
 ## Other rules
 - A command that the client's own copy refuses isn't queued. The user is told why at once, and the

@@ -86,6 +86,9 @@ She has a Docs there too, so his stays kept, with its assignment, until he gives
   all at once, but the server decides its commands one by one.
 - One that the screen refuses stays kept, in its original words, under its own number and with the
   new reason. Those that depend on it are kept with it, and the rest go ahead.
+- A kept `delete P` follows a `create` that was retried plainly or with `as`. It doesn't pass to a
+  project that `into` gave, at any point in a chain of replacements. It then stays kept, with
+  `the project doesn't exist`, whenever it's retried.
 - Retrying doesn't count as seeing that a task was finished. To delete it anyway, type the delete.
 - A delete that was rejected because its task had moved is retried where the task is now, so
   `delete Old/T` is queued as `delete Keep/T`.
@@ -186,6 +189,8 @@ ended. The server's *log* is its verdicts, in order.
   `create` or `add`, or the project that `into` gave for a `create`. That the client remembers those
   replacements from one command to the next is only tested.
 - Retrying a delete never counts as seeing that its task was finished.
+- A retried delete of a project is of that same project, or of one that its own user created. It's
+  never queued if the client remembers an `into` anywhere in that project's chain of replacements.
 
 **Catching up**
 - If `settle` returns, and the script hasn't left the server crashed, then each client that the

@@ -92,6 +92,9 @@ pub type Disk {
   }
 
   claim every number, work in @kept { work.call.id.number == number }
+  claim every _, stand_in in @stand_ins {
+    if stand_in is :remade(id) { id.author == @name }
+  }
 
 spec fn times_failed(call: Call, notices: [Notice]) -> Int {
   notices.sum(notice => if notice is :confirmed(_) { 0 } else { mentions(notice, call) })
@@ -678,18 +681,21 @@ fn Client.give_again(edit self, original: Call, way: Way<Id>) -> Outcome {
       work.call == original and work.dependents.is_empty() and identical(self, old self)
   }
 
+  claim spares_others_projects(result)
+
   // Only a creation gets a stand-in, which is the one that's queued for it, or the user's choice.
   claim every id: Id {
     @saved.stand_ins.get(id) == match result {
       :queued(call, _)
-        if id == original.id and original.command is :create_project(_) | :add_task(_, _) => call.id
-      :replaced(_, project) if id == original.id => project
+        if id == original.id and original.command is :create_project(_) | :add_task(_, _) =>
+          :remade(call.id)
+      :replaced(_, project) if id == original.id => :merged(project)
       else => (old @saved.stand_ins).get(id)
     }
   }
 
   if original.command is :create_project(_) and way is :into(project) {
-    @saved.stand_ins[original.id] = project
+    @saved.stand_ins[original.id] = :merged(project)
     return :replaced(original, project)
   }
 
@@ -701,7 +707,7 @@ fn Client.give_again(edit self, original: Call, way: Way<Id>) -> Outcome {
   }
 
   if call.command is :create_project(_) | :add_task(_, _) {
-    @saved.stand_ins[original.id] = call.id
+    @saved.stand_ins[original.id] = :remade(call.id)
   }
 
   :queued(call, original)

@@ -85,7 +85,17 @@ pub fn queued_calls(outcomes: [Outcome]) -> List<Call> {
 }
 
 // What retries have put in place of the projects and tasks whose creations failed.
-pub type StandIns = Map<Id, Id>
+pub type StandIns = Map<Id, StandIn>
+
+pub type StandIn =
+  | remade(Id)  // The creation was queued again, perhaps with a new name.
+  | merged(Id)  // Its user put their work into this project, which was already there.
+
+fn StandIn.id(self) -> Id {
+  match self {
+    :remade(id) | :merged(id) => id
+  }
+}
 
 // A stand-in may have been rejected and replaced in its turn. It was on the screen when it took its
 // place, and nothing that's been replaced ever is, so they can't go round in a circle.
@@ -97,8 +107,40 @@ fn latest(id: Id, stand_ins: StandIns) -> Id {
   while stand_ins.get(current) is some(next) {
     invariant hops.count >= 0 and current == followed(id, stand_ins, hops)
 
-    current = next
+    current = next.id()
     spec hops = Hops { count: hops.count + 1 }
+  }
+
+  current
+}
+
+// What a delete of this project now means. Its user only meant to delete what they made, and that
+// will never exist once they've put their work into another project.
+fn latest_remake(project: Id, stand_ins: StandIns) -> Id {
+  claim succeeds == not was_merged(project, stand_ins)
+  claim if succeeds { is_latest(result, project, stand_ins) }
+  claim if succeeds { result == project or is_remake(result, stand_ins) }
+
+  var current = project
+  spec var hops = Hops { count: 0 }
+  while stand_ins.get(current) is some(next) {
+    invariant hops.count >= 0 and current == followed(project, stand_ins, hops)
+    invariant current == project or is_remake(current, stand_ins)
+    invariant every earlier: Hops {
+      if 0 <= earlier.count < hops.count {
+        stand_ins.get(followed(project, stand_ins, earlier)) is some(:remade(_))
+      }
+    }
+
+    :remade(remake) = next else fail Reason.no_project
+    current = remake
+    spec hops = Hops { count: hops.count + 1 }
+  }
+
+  prove every later: Hops {
+    if later.count >= hops.count { followed(project, stand_ins, later) == current }
+  } by {
+    stays_at_the_end(project, stand_ins, hops, later)
   }
 
   current
@@ -111,7 +153,29 @@ spec fn followed(id: Id, stand_ins: StandIns, hops: Hops) -> Id {
 
   if hops.count <= 0 { return id }
   before = followed(id, stand_ins, Hops { count: hops.count - 1 })
-  stand_ins.get(before) else before
+  stand_ins.get(before)?.id() else before
+}
+
+proof fn stays_at_the_end(id: Id, stand_ins: StandIns, end: Hops, later: Hops) {
+  require 0 <= end.count <= later.count and not stand_ins.has(followed(id, stand_ins, end))
+  decreases later.count
+
+  claim followed(id, stand_ins, later) == followed(id, stand_ins, end)
+
+  if later.count > end.count {
+    stays_at_the_end(id, stand_ins, end, Hops { count: later.count - 1 })
+  }
+}
+
+spec fn is_remake(id: Id, stand_ins: StandIns) -> Bool {
+  any _, stand_in in stand_ins { stand_in == :remade(id) }
+}
+
+// Whether `into` came at any point in the chain of what took this project's place.
+spec fn was_merged(project: Id, stand_ins: StandIns) -> Bool {
+  any hops: Hops {
+    hops.count >= 0 and stand_ins.get(followed(project, stand_ins, hops)) is some(:merged(_))
+  }
 }
 
 // Whether `found` is the thing itself or what took its place, however many times over, and hasn't
@@ -121,7 +185,7 @@ spec fn is_latest(found: Id, id: Id, stand_ins: StandIns) -> Bool {
 }
 
 // Whether `renewed` asks for what `kept` did, of the same things or their stand-ins, except where
-// its user gave a new name or destination.
+// its user gave a new name or destination. A delete doesn't pass to a project that `into` chose.
 pub spec fn is_renewal(
   renewed: Command,
   kept: Command,
@@ -139,7 +203,8 @@ pub spec fn is_renewal(
 
   is_same_task and match (kept, renewed) {
     (:create_project(was), :create_project(name)) => is_name_meant(name, was, way)
-    (:delete_project(was), :delete_project(project)) => is_latest(project, was, stand_ins)
+    (:delete_project(was), :delete_project(project)) =>
+      is_latest(project, was, stand_ins) and not was_merged(was, stand_ins)
     (:add_task(was_in, was), :add_task(project, title)) =>
       is_destination_meant(project, was_in, way, stand_ins) and is_name_meant(title, was, way)
     (:assign(_, was), :assign(_, person)) => person == was
@@ -162,10 +227,13 @@ spec fn is_destination_meant(project: Id, was: Id, way: Way<Id>, stand_ins: Stan
 // never by names. A delete still says what its user saw when they first gave it.
 pub fn renew(command: Command, way: Way<Id>, stand_ins: StandIns, view: Board) -> Command {
   claim if succeeds { is_renewal(result, command, way, stand_ins, view) }
+  claim if succeeds and result is :delete_project(project) {
+    result == command or is_remake(project, stand_ins)
+  }
 
   match command {
     :create_project(name) => :create_project(name_for(way, name))
-    :delete_project(project) => :delete_project(latest(project, stand_ins))
+    :delete_project(project) => :delete_project(latest_remake(project, stand_ins))
     :add_task(project, title) =>
       :add_task(destination(way, project, stand_ins), name_for(way, title))
     :assign(task, person) => :assign(locate(task, stand_ins, view), person)
