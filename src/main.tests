@@ -92,7 +92,7 @@ fn cancel_example(name: Str) -> Text {
 }
 
 test "a pending command can be cancelled, and is then kept" with scenarios {
-  name = each("slip", "wrong-task", "others-stay", "crash", "refusals", "retried")
+  name = each("slip", "wrong-task", "others-stay", "crash", "refusals", "retried", "too-late")
   with_tool(() => {
     expect run_command("play -", input: cancel_example("{name}.txt"))
       == CommandResult { stdout: cancel_example("{name}.out") }

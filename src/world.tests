@@ -501,7 +501,7 @@ test "a command that has been sent can't be cancelled, and is decided as usual" 
     step.perform(edit world)
   }
 
-  expect world.answer("cancel 1") == ["refused `cancel 1`: that command can't be cancelled"]
+  expect world.answer("cancel 1") == ["refused `cancel 1`: that command has already been sent"]
   expect screen.rows(world.finish()) == ["A"]
   expect world.answer("kept") == ["nothing is kept"]
 }
@@ -509,7 +509,7 @@ test "a command that has been sent can't be cancelled, and is decided as usual" 
 test "a retried command that has been sent can't be cancelled" {
   var world = after_clash(["create A"])
   world.say("bob", "retry 1 as C")
-  expect world.answer("cancel 2") == ["refused `cancel 2`: that command can't be cancelled"]
+  expect world.answer("cancel 2") == ["refused `cancel 2`: that command has already been sent"]
 }
 
 test "an unsent command can be cancelled online, and takes with it dependents that were sent" {
