@@ -241,8 +241,13 @@ fn Model.observe_refusal(self, author: Str, label: Str, reason: Str, version: In
   // The model doesn't see messages, but none can have had a command that was given offline.
   if label.strip_prefix("cancel ")?.to_int() is some(wanted) {
     id = Id { author, number: wanted }
-    expect reason == "that command can't be cancelled"
-    expect @told.has(id) or not (@given_offline.get(author)?.has(id) else false)
+    if @pending(author).any(call => call.id == id) {
+      expect reason == "that command has already been sent"
+      expect not (@given_offline.get(author)?.has(id) else false)
+    } else {
+      expect reason == "that command can't be cancelled"
+    }
+
     return
   }
 
