@@ -1,12 +1,7 @@
 # Notes
 
 ## Open questions about the spec
-- Should a command that has already been sent be cancellable? The ticket for `cancel` says that it
-  takes back a pending command, but the server may have accepted a sent one, or may yet. Its user
-  would be told that it was cancelled while it took effect (against rule 4), and a retry would do it
-  twice. So that cancel is refused. An online client sends each command at once, so `cancel` is
-  mostly for work that's done offline. To help online, a client would have to hold its commands back
-  for a while, or ask the server and be ready to hear that it's too late.
+None.
 
 ## Rules that must always hold
 1. My screen is the last state that I had from the server, with my pending commands replayed on it
@@ -32,6 +27,7 @@
 13. My delete removes a task only from the project where my screen showed it when I typed or retried
     that delete, whatever is lost, repeated or delayed, and whoever crashes.
 14. A retried delete never removes a project because I put my work into it.
+15. A command that has been sent can't be cancelled, since the server may accept it.
 
 ## Other rules
 - A command that the client's own copy refuses isn't queued. The user is told why at once, and the

@@ -113,8 +113,9 @@ its turn, and bob hears no more of them. Made-up users never cancel.
 
 **A command that has been sent can't be cancelled,** since the server may have accepted it. An
 online client sends each command at once, so this is mostly for work that's done offline. A cancel is
-refused with `the app isn't running` if the client has crashed, and otherwise with
-`that command can't be cancelled` unless the command is pending and unsent.
+refused with `the app isn't running` if the client has crashed, with
+`that command can't be cancelled` if the command isn't pending, and with
+`that command has already been sent` if it's pending but too late.
 
 ## The code
 The nodes' rules do no input or output. They're in src/: `board` has the commands' rules, `messages`
@@ -174,7 +175,8 @@ ended. The server's *log* is its verdicts, in order.
 - A cancel is allowed only if the command is pending, is in no message that's on its way, and hasn't
   been decided. A refused cancel changes nothing.
 - A running client lets you cancel any pending command that's still marked as unsent. That the mark
-  stays until the command is really sent is only tested.
+  stays until the command is really sent is only tested. It refuses as already sent just the pending
+  commands that have lost the mark.
 - A cancel takes out of the queue just that command and those that depend on it, directly or through
   each other. It saves one notice with those, and keeps them under that number as cancelled.
 - The server never accepts a command that its user was told is cancelled.

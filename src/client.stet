@@ -472,20 +472,30 @@ fn remove_dependents(edit pending: List<Call>, rejected: Id) -> List<Call> {
   }
 }
 
-// Takes back a pending command and those that depend on it, and keeps them. Returns false if it
-// isn't pending, or if it has been sent, as the server may then accept it whatever the client does.
-pub fn Client.cancel(edit self, number: Int) -> Bool {
-  claim result
-    == ((old @saved.unsent).has(number)
-      and any call in old @saved.pending { call.id.number == number })
-  claim if result { is_cancel_of(number, old @saved, @saved) } else { identical(self, old self) }
+pub table CancelRefusal | message: Str {
+  not_pending           | "that command can't be cancelled"
+  already_sent          | "that command has already been sent"
+}
 
-  if not @saved.unsent.has(number) { return false }
+// Takes back a pending command and those that depend on it, and keeps them. It's too late once the
+// command has been sent, as the server may then accept it whatever the client does.
+pub fn Client.cancel(edit self, number: Int) {
+  claim if not any call in old @saved.pending { call.id.number == number } {
+    fails CancelRefusal.not_pending
+  } else if not (old @saved.unsent).has(number) {
+    fails CancelRefusal.already_sent
+  } else {
+    succeeds
+  }
 
-  at = @saved.pending.find_where(call => call.id.number == number) else return false
+  claim if succeeds { is_cancel_of(number, old @saved, @saved) } else { identical(self, old self) }
+
+  at = @saved.pending.partition_point(call => call.id.number < number)
+  if @saved.pending.get(at)?.id.number != number { fail CancelRefusal.not_pending }
+  if not @saved.unsent.has(number) { fail CancelRefusal.already_sent }
+
   @saved.take_back(at)
   @view = replay(@saved.confirmed, @saved.pending)
-  true
 }
 
 // Whether the command with this number has left the queue, with just those that depend on it, and

@@ -177,7 +177,7 @@ test "a cancel takes back a command and those built on it, and the server withdr
     team.bob.submit(:assign(seen(bob(3), bob(1)), "bob"), ""),
   ]
 
-  expect team.bob.cancel(2)
+  team.bob.cancel(2)
   if each(false, true) { team.bob = team.bob.crash().restart() }
   dependents: List<Call> = [calls[2], calls[4], calls[5]]
   expect team.bob.take_notices() == [:cancelled(calls[1], dependents)]
@@ -195,9 +195,10 @@ test "only a command that's pending and unsent can be cancelled" {
   team.bob.mark_sent([sent])
   _ = team.bob.submit(:create_project("Hiring"), "")
   _ = team.bob.submit(:add_task(bob(2), "Ad"), "")
-  expect team.bob.cancel(2)
+  team.bob.cancel(2)
 
   if each(false, true) { team.bob = team.bob.crash().restart() }
-  expect not team.bob.cancel(each(1..=4))
+  expect team.bob.cancel(1) fails :already_sent
+  expect team.bob.cancel(each(2..=4)) fails :not_pending
   expect team.bob.saved.pending == [sent] and team.bob.take_notices().size == 1
 }

@@ -191,11 +191,12 @@ pub fn World.cancel(edit self, name: Str, number: Int) {
   }
 
   proof client.log_is_behind(running.saved, log_of(@server))
-  if running.cancel(number) {
-    @draw(name)
-  } else {
-    @record(name, :refused(label, "that command can't be cancelled"))
+  running.cancel(number) catch refusal {
+    @record(name, :refused(label, refusal.message))
+    return
   }
+
+  @draw(name)
 }
 
 // Nothing that a user was told is cancelled ever takes effect.
