@@ -173,6 +173,14 @@ test "bad input exits with 2 before anything is run" with scenarios {
   })
 }
 
+test "a command that's run into the line of clients makes a bad script" with scenarios {
+  with_tool(() => {
+    input = "# A line end is missing.\nclients ann bob ann: create P\n"
+    stderr = "verdicts: line 2: a client's name can't end with a colon\n"
+    expect run_command("play -", input: input) == CommandResult { exit_code: 2, stderr }
+  })
+}
+
 test "a script whose lines end in a bare CR is run" with scenarios {
   with_tool(() => {
     stdout = """
