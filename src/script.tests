@@ -42,6 +42,31 @@ expect mistake("clients ann\nwait 4294967296") == (2, :bad_wait)
 expect mistake("clients ann\nclients bob") == (2, :bad_step)
 expect mistake(['\n', 0xff]) == (2, :not_utf8)
 
+table NamePart | content: Str {
+  letter       | "a"
+  accented     | "é"
+  colon        | ":"
+}
+
+test "a client's command is never lost in the line of clients, whatever they're called" (
+  first: NamePart,
+  rest: List<NamePart>,
+) {
+  name = first.content + rest.map(part => part.content).join("")
+  words = each("create P", "add P/T", "assign P/T to bob", "cancel 1", "kept", "retry 1 as P")
+  gap = each("", " ", "\t", "\u{c}")
+  expect mistake("clients bob {name}{gap}{name}: {words}\nsettle")?.0 == 1
+
+  // With its line end it's read, unless the name itself looks like the start of a command.
+  source = "clients bob {name}\n{name}: {words}"
+  if (rest.last() else first) is :colon {
+    expect mistake(source)?.0 == 1
+  } else {
+    script = parse(source)
+    expect script.clients == ["bob", name] and script.steps.size == 1
+  }
+}
+
 table Line | content: Str {
   blank    | ""
   comment  | "# settle"
