@@ -41,6 +41,10 @@ A script begins with a line such as `clients ann bob`, and has one step on each 
 that starts with `#` is a comment. A name is one word with no slash. Lines end with LF, CR LF or a CR
 alone, in any mix. See examples/.
 
+A client's name can't end with a colon, though it may have one elsewhere. So a command that's run
+into the first line, as in `clients ann bob ann: create P`, makes a bad script. Any other word on
+that line is taken as a client, so `clients ann bob settle` has three clients and no step.
+
 | Step | What it does |
 |-|-|
 | `ann: create P` | Creates a project, if the name is free |

@@ -19,6 +19,7 @@ pub table Problem | message: LogLine {
   not_utf8        | "the line isn't UTF-8"
   no_clients      | "expected the clients first, as in: clients ann bob"
   bad_client      | "a client's name can't be server, start with # or have a slash or a control character"
+  ends_with_colon | "a client's name can't end with a colon"
   repeated_client | "a client is listed twice"
   unknown_client  | "that isn't one of the clients"
   bad_action      | "expected create P, add P/T, assign P/T to CLIENT, release P/T, finish P/T, move P/T to P, delete P or delete P/T"
@@ -66,6 +67,8 @@ fn parse_clients(words: [Str]) -> Set<Text> {
       fail Problem.bad_client
     }
 
+    // Such a word starts a command, so the line end before it is probably missing.
+    if name.ends_with(":") { fail Problem.ends_with_colon }
     if clients.has(name) { fail Problem.repeated_client }
     clients.add(name)
   }

@@ -29,6 +29,7 @@ expect mistake("\nann: create Launch") == (2, :no_clients)
 expect mistake("clients ann server") == (1, :bad_client)
 expect mistake("clients ann # and bob") == (1, :bad_client)
 expect mistake("clients a/b") == (1, :bad_client)
+expect mistake("clients ann ann: add P/T") == (1, :ends_with_colon)
 expect mistake("clients ann ann") == (1, :repeated_client)
 expect mistake("clients ann\nbob: create Launch") == (2, :unknown_client)
 expect mistake("clients ann\nann: assign A/B to bob") == (2, :unknown_client)
