@@ -63,7 +63,7 @@ that line is taken as a client, so `clients ann bob settle` has three clients an
 | `offline ann`, `online ann` | Cuts or restores a client's connection |
 | `crash ann`, `restart ann` | Stops or starts a client, or `server`. It keeps only what it saved |
 | `wait 50` | Lets 50 ms pass. A command takes 1 ms, and a message 10 ms plus jitter |
-| `settle` | Waits until every client that can reach the server has caught up |
+| `settle` | Waits until every client that can reach the server has caught up. It doesn't wait for what an offline or crashed client sent earlier |
 
 ## Kept work
 A client keeps each rejected or cancelled command under its number, with its reason and the commands
