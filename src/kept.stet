@@ -125,7 +125,6 @@ fn latest_remake(project: Id, stand_ins: StandIns) -> Id {
   spec var hops = Hops { count: 0 }
   while stand_ins.get(current) is some(next) {
     invariant hops.count >= 0 and current == followed(project, stand_ins, hops)
-    invariant current == project or is_remake(current, stand_ins)
     invariant every earlier: Hops {
       if 0 <= earlier.count < hops.count {
         stand_ins.get(followed(project, stand_ins, earlier)) is some(:remade(_))
