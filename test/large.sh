@@ -51,6 +51,21 @@ grep -q '^Commands: 3001 accepted, 1 rejected, 4000 withdrawn$' out
 check_reports
 grep -q '^Commands: 3601 accepted, 0 rejected, 4001 withdrawn$' out
 
+# Ann's 2,000 deletes come after bob has moved every other task, and it's too late to cancel them.
+{
+  printf 'clients ann bob\nann: create Old\nann: create Keep\n'
+  for task in $(seq 2000); do printf 'ann: add Old/%s\n' $task; done
+  printf 'settle\noffline ann\n'
+  for task in $(seq 2000); do printf 'ann: delete Old/%s\n' $task; done
+  for task in $(seq 1000); do printf 'bob: move Old/%s to Keep\n' $((2 * task)); done
+  printf 'settle\nonline ann\noffline ann\n'
+  for task in $(seq 2000); do printf 'ann: cancel %s\n' $((2002 + task)); done
+} | "$PROGRAM" play - > out
+check_reports
+test "$(grep -c ': that command has already been sent$' out)" = 2000
+test "$(grep -c 'REJECTED.*: the task is now in Keep$' out)" = 1000
+grep -q '^Commands: 4002 accepted, 1000 rejected, 0 withdrawn$' out
+
 # Whatever fails, no command is queued again twice, or both queued again and discarded.
 "$PROGRAM" random --steps 20000 --retries 30 --crashes 10 > out
 check_reports
