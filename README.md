@@ -178,9 +178,9 @@ ended. The server's *log* is its verdicts, in order.
 **Cancelling**
 - A cancel is allowed only if the command is pending, is in no message that's on its way, and hasn't
   been decided. A refused cancel changes nothing.
-- A running client lets you cancel any pending command that's still marked as unsent. That the mark
-  stays until the command is really sent is only tested. It refuses as already sent just the pending
-  commands that have lost the mark.
+- A running client lets you cancel any pending command that's still marked as unsent, and refuses
+  just the other pending ones as already sent. That the mark stays until the command is really sent
+  is only tested.
 - A cancel takes out of the queue just that command and those that depend on it, directly or through
   each other. It saves one notice with those, and keeps them under that number as cancelled.
 - The server never accepts a command that its user was told is cancelled.
