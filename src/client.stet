@@ -232,6 +232,9 @@ fn Client.queue(edit self, command: Command, label: Str) -> Call {
 
   call = Call { id: Id { author: @saved.name, number: @saved.issued + 1 }, command, label }
   if @view.run(call.id, command) is :refused(reason) { fail reason }
+
+  // The prover can do without this, but then searches long for it in each caller.
+  prove is_oldest_first(@saved.pending + [call])
   @saved.issued += 1
   @saved.given = proof_only(@saved.given + [call])
   @saved.pending.push(call)
