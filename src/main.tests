@@ -1,73 +1,34 @@
 // These tests run the real main on a simulated machine.
 import server/scenarios { CommandResult, run_command, start_command }
 
-const race: Str = embed "../examples/race.txt"
-const race_output: Str = embed "../examples/race.out"
-const offline: Str = embed "../examples/offline.txt"
-const offline_output: Str = embed "../examples/offline.out"
-const crashes: Str = embed "../examples/crashes.txt"
-const crashes_output: Str = embed "../examples/crashes.out"
-const retry: Str = embed "../examples/retry.txt"
-const retry_output: Str = embed "../examples/retry.out"
-const deletes = embed "../examples/deletes/"
-const retries = embed "../examples/retries/"
-const cancels = embed "../examples/cancels/"
+const examples: [(Str, Str)] = embed "../examples/"
 
 fn with_tool(scene: fn()) {
   scenarios.run(main, autostart: false, files: [("story", "clients ann\nann: create A\n")], scene)
 }
 
+// The text of a file in examples/, if it's there.
+fn example_file(path: Str) -> Text? { examples.first_where(file => file.0 == path)?.1 }
+
+fn example_script(name: Str) -> Text { example_file("{name}.txt") else panic("no script {name}") }
+
+// An example is the files that share a name. NAME.out is what's printed for the script NAME.txt or,
+// if there's a NAME.args, for those arguments.
 test "each example prints the output that's kept beside it" with scenarios {
-  (story, output) = each(
-    (race, race_output),
-    (offline, offline_output),
-    (crashes, crashes_output),
-    (retry, retry_output),
-  )
+  name = each(Set.of(examples.map(file => Text(file.0.cut_last('.').0))).keys())
+  stdout = example_file("{name}.out") else panic("no output for {name}")
   with_tool(() => {
-    expect run_command("play -", input: story) == CommandResult { stdout: output }
-  })
-}
+    result = if example_file("{name}.args") is some(arguments) {
+      if example_file("{name}.txt") is some(story) {
+        scenarios.write_file("examples/{name}.txt", story)
+      }
 
-fn delete_example(name: Str) -> Text {
-  (_, bytes) = deletes.first_where(file => file.0 == name) else panic("no example {name}")
-  bytes.utf8_lossy()
-}
+      run_command(arguments.trim())
+    } else {
+      run_command("play -", input: example_script(name))
+    }
 
-test "someone else's finished task is deleted only by a user who saw it as done" with scenarios {
-  name = each("late", "again", "replayed", "later-commands", "seen")
-  with_tool(() => {
-    expect run_command("play -", input: delete_example("{name}.txt"))
-      == CommandResult { stdout: delete_example("{name}.out") }
-  })
-}
-
-test "a task is deleted only from the project where its user saw it" with scenarios {
-  name = each("moved", "move-cancelled", "moved-and-more", "moved-replayed")
-  with_tool(() => {
-    expect run_command("play -", input: delete_example("{name}.txt"))
-      == CommandResult { stdout: delete_example("{name}.out") }
-  })
-}
-
-fn retry_example(name: Str) -> Text {
-  (_, bytes) = retries.first_where(file => file.0 == name) else panic("no example {name}")
-  bytes.utf8_lossy()
-}
-
-test "rejected work is kept, and can be retried or discarded" with scenarios {
-  name = each("new-name", "into", "stand-ins", "same-name", "finished", "refusals")
-  with_tool(() => {
-    expect run_command("play -", input: retry_example("{name}.txt"))
-      == CommandResult { stdout: retry_example("{name}.out") }
-  })
-}
-
-test "a retried delete doesn't pass to a project that its user's work was put into" with scenarios {
-  name = each("into-delete", "chain-delete")
-  with_tool(() => {
-    expect run_command("play -", input: retry_example("{name}.txt"))
-      == CommandResult { stdout: retry_example("{name}.out") }
+    expect result == CommandResult { stdout }
   })
 }
 
@@ -83,19 +44,6 @@ test "a bad number or name in a step on kept work makes a bad script" with scena
     refused = run_command("play -", input: input)
     expect refused.exit_code == 2 and refused.stdout == ""
     expect refused.stderr.starts_with("verdicts: line {line}: expected kept, ")
-  })
-}
-
-fn cancel_example(name: Str) -> Text {
-  (_, bytes) = cancels.first_where(file => file.0 == name) else panic("no example {name}")
-  bytes.utf8_lossy()
-}
-
-test "a pending command can be cancelled, and is then kept" with scenarios {
-  name = each("slip", "wrong-task", "others-stay", "crash", "refusals", "retried", "too-late")
-  with_tool(() => {
-    expect run_command("play -", input: cancel_example("{name}.txt"))
-      == CommandResult { stdout: cancel_example("{name}.out") }
   })
 }
 
@@ -240,7 +188,7 @@ test "line ends may be mixed, and each ends a comment and counts as one line" wi
 }
 
 test "a damaged script is either run or refused" (position: u16, new_byte: u8?) with scenarios {
-  var input = copy each(race, offline, crashes, retry).bytes
+  var input = example_script(each("race", "offline", "crashes", "retry")).into_bytes()
   index = Int(position) % input.size
   if new_byte is some(byte) { input[index] = byte } else { input.truncate(index) }
   exit_code = {
@@ -273,6 +221,7 @@ test "each option changes a run, and has the default that README.md gives" with 
     ),
   )
 
+  race = example_script("race")
   with_tool(() => {
     plain = run_command(mode, input: race)
     expect run_command("{mode} {defaults} --seed 1", input: race) == plain
