@@ -1,0 +1,62 @@
+// The work that a client keeps for its user after a rejection or a cancel.
+part of client
+
+// Removes and returns the commands that depend on a rejected one, directly or through each other.
+fn remove_dependents(edit pending: List<Call>, rejected: Id) -> List<Call> {
+  claim is_split(old pending, rejected, pending, result)
+  claim every call: Call {
+    pending.count_of(call) + result.count_of(call) == (old pending).count_of(call)
+  }
+
+  // Each pass follows one more link, as from a project to its task to the task's assignment.
+  var found = List<Call>()
+  loop {
+    lost = Set.of([rejected] + found.map(call => call.id))
+    prove every call in pending {
+      call.command.needs_any(lost) == is_stranded(call, rejected, found)
+    }
+
+    dependents = pending.filter(call => call.command.needs_any(lost))
+    if dependents == found {
+      pending.retain(call => not call.command.needs_any(lost))
+      return found
+    }
+
+    found = dependents
+  }
+}
+
+// Whether `kept` and `withdrawn` are the commands of `before`, in order, and the withdrawn ones are
+// just those that depend on the rejected command or on another withdrawn one.
+spec fn is_split(before: [Call], rejected: Id, kept: [Call], withdrawn: [Call]) -> Bool {
+  withdrawn == before.filter(call => is_stranded(call, rejected, withdrawn))
+    and kept == before.filter(call => not is_stranded(call, rejected, withdrawn))
+}
+
+spec fn is_stranded(call: Call, rejected: Id, withdrawn: [Call]) -> Bool {
+  depends_on(call.command, rejected)
+    or any other in withdrawn { depends_on(call.command, other.id) }
+}
+
+// All the work that's kept, oldest first.
+pub fn Client.list_kept(self) -> List<Kept> {
+  @saved.kept.values().sorted_by(work => work.call.id.number)
+}
+
+// Forgets the work that's kept under this number, and returns it.
+pub fn Client.discard(edit self, number: Int) -> Kept {
+  claim succeeds == (old @saved.kept).has(number)
+  claim if fails { identical(self, old self) }
+  claim if succeeds {
+    result == (old @saved.kept)[number]
+      and @saved.discarded == old @saved.discarded + [result.call] + result.dependents
+  }
+
+  claim every other: Int {
+    @saved.kept.get(other) == if other == number { none } else { (old @saved.kept).get(other) }
+  }
+
+  work = @saved.kept.swap_remove(number) else fail Refusal.not_kept
+  @saved.discarded = proof_only(@saved.discarded + [work.call] + work.dependents)
+  work
+}
