@@ -1,17 +1,14 @@
 // A client, which shows its user's commands at once and hears the verdicts later. This file has its
 // view and its queue, and each of its other jobs has a part.
-part client/disk, client/verdicts, client/cancel, client/kept, client/retry, client/lemmas
+part client/disk, client/verdicts, client/cancel, client/kept, client/retry
+part client/stand_ins, client/lemmas
 
-import ./actions { Name, Way }
-import ./board { Board, Reason, is_as_seen, is_located }
-import ./commands { Call, Command, Id, depends_on }
+import ./actions { Name, Way, find_project }
+import ./board { Board, Reason, is_as_seen, is_located, named_task }
+import ./commands { Call, Command, Id, TaskRef, depends_on }
 import ./history {
   answers, count_from, has_failed, is_answer, is_board_after, is_doomed, is_in_order, is_made_by,
   is_safe, is_safe_after, verdict_is_final, was_accepted,
-}
-import ./kept {
-  Kept, Outcome, Refusal, StandIns, is_renewal, queued_in, renew, resolve_way, times_in, times_kept,
-  times_left, used_in,
 }
 import ./messages { Decision, Patch, Request, is_part_of, news }
 

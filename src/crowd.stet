@@ -2,8 +2,8 @@
 import random
 import ./actions { Action, KeptAction, Name, Number, TaskPath, Way }
 import ./board { Board }
+import ./client { Kept, fits }
 import ./commands { Id }
-import ./kept { Kept, fits }
 import ./network { Percent }
 import ./world { World }
 

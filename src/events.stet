@@ -1,8 +1,7 @@
 // What happens in a run, and how it's worded.
 import ./actions { Name, Way, way_suffix }
-import ./client { Notice }
+import ./client { Kept, Notice, Outcome }
 import ./commands { Call, Id }
-import ./kept { Kept, Outcome }
 import ./messages { Decision }
 
 pub type Event =

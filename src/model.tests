@@ -2,9 +2,9 @@
 // the program's rules, and has no queues, messages or crashes of its own.
 import ./actions { Name, Way }
 import ./board { Reason }
+import ./client { Kept }
 import ./commands { Call, Command, Id, TaskRef }
 import ./events { Entry }
-import ./kept { Kept }
 import ./messages { Decision }
 
 // A project has no parent.

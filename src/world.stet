@@ -2,11 +2,10 @@
 import random
 import ./actions { Action, KeptAction }
 import ./board { Board }
-import ./client { Client, Notice, can_hear, is_among, says_if_cancelled }
+import ./client { Client, Notice, can_hear, is_among, queued_calls, says_if_cancelled }
 import ./commands { Call, Id }
 import ./events { Entry, Event }
 import ./history { count_from, is_board_after, verdict_is_final, was_accepted }
-import ./kept { queued_calls }
 import ./messages { Decision, Patch, Request, is_part_of }
 import ./network { Faults, Message, Network }
 import ./screen

@@ -1,6 +1,24 @@
 // The work that a client keeps for its user after a rejection or a cancel.
 part of client
 
+// A command that was turned down or cancelled, and the later ones that depend on it, oldest first.
+pub data Kept { call: Call, reason: Reason, dependents: List<Call> }
+
+spec fn times_in(work: Kept, call: Call) -> Int {
+  work.dependents.count_of(call) + if work.call == call { 1 } else { 0 }
+}
+
+spec fn times_kept(call: Call, kept: Map<Int, Kept>) -> Int {
+  kept.values().sum(work => times_in(work, call))
+}
+
+// Why a step that names kept work does nothing.
+pub table Refusal | message: Str {
+  not_kept        | "nothing is kept under that number"
+  wrong_way       | "that command can't be retried that way"
+  no_project      | "the project doesn't exist"
+}
+
 // Removes and returns the commands that depend on a rejected one, directly or through each other.
 fn remove_dependents(edit pending: List<Call>, rejected: Id) -> List<Call> {
   claim is_split(old pending, rejected, pending, result)
