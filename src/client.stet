@@ -147,12 +147,12 @@ pub fn Client.request(self) -> Request {
   // A client asks at each heartbeat, however long an outage lasts, so this mustn't copy the queue.
   claim never allocates
 
-  Request { version: @saved.version, calls: @undecided, cancelled: @saved.cancelled }
+  Request { version: @saved.version, calls: @undecided, cancelled: @saved.undecided_cancels }
 }
 
 // Whether the request asks for the command to be withdrawn just if a cancel named it.
 pub spec fn says_if_cancelled(request: Request, call: Call, saved: Disk) -> Bool {
-  request.cancelled.value.has(call.id.number) == saved.cancels.has(call.id.number)
+  request.cancelled.value.has(call.id.number) == saved.all_cancels.has(call.id.number)
 }
 
 // Saves that these commands are about to be sent. From then on, the server may accept them.

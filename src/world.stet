@@ -215,7 +215,7 @@ pub proof fn cancelled_stays_undone(world: World, name: Text, call: Call) {
 // what the client has missed, since the next heartbeat makes up for any loss.
 fn World.show_and_send(edit self, name: Str, take calls: List<Call>) {
   proved require @devices.get(name) is some(device) and every call in calls {
-    is_among(call, saved_by(device).given) and not saved_by(device).cancels.has(call.id.number)
+    is_among(call, saved_by(device).given) and not saved_by(device).all_cancels.has(call.id.number)
   }
 
   claim @is_set_up_like(old self)
@@ -500,7 +500,7 @@ fn World.decide(edit self, call: Call, is_cancelled: Bool) {
   proved require @devices.get(call.id.author) is some(device)
     and is_among(call, saved_by(device).given)
     and not saved_by(device).unsent.has(call.id.number)
-    and is_cancelled == saved_by(device).cancels.has(call.id.number)
+    and is_cancelled == saved_by(device).all_cancels.has(call.id.number)
 
   if not (@server is :up(idle) and idle.is_due(call.id)) { return }
 
@@ -530,7 +530,7 @@ fn World.draw(edit self, name: Str) {
   claim @devices.get(name) is some(drawn)
     and (old @devices).get(name) is some(was)
     and saved_by(drawn).given == saved_by(was).given
-    and saved_by(drawn).cancels == saved_by(was).cancels
+    and saved_by(drawn).all_cancels == saved_by(was).all_cancels
 
   edit device = @devices[name]
   :up(running) = edit device.client else panic("only a running client draws")

@@ -40,7 +40,7 @@ spec fn is_cancel_of(number: Int, before: Disk, after: Disk) -> Bool {
       work.dependents,
     )
     and after.notices == before.notices + [:cancelled(work.call, work.dependents)]
-    and after.cancels == before.cancels + [number]
+    and after.all_cancels == before.all_cancels + [number]
     and every other, was in before.kept { after.kept.get(other) == was }
 }
 
@@ -56,10 +56,10 @@ fn Disk.take_back(edit self, at: Int) {
   proof dependents_follow(old self, call, dependents)
   proof the_rest_stand(old self, call, @pending, dependents)
   merge(edit @withdrawn, [call] + dependents)
-  _ = @cancelled.edit_value(numbers => numbers.add(call.id.number))
-  @cancels = proof_only(@cancels + [call.id.number])
-  proof still_cut_off([call] + dependents, @heard, @withdrawn, @heard, @cancels)
-  proof still_cut_off(old @withdrawn, @heard, @withdrawn, @heard, @cancels)
+  _ = @undecided_cancels.edit_value(numbers => numbers.add(call.id.number))
+  @all_cancels = proof_only(@all_cancels + [call.id.number])
+  proof still_cut_off([call] + dependents, @heard, @withdrawn, @heard, @all_cancels)
+  proof still_cut_off(old @withdrawn, @heard, @withdrawn, @heard, @all_cancels)
   proof kept_at_most_once(old self)
   proof number_is_free(call, @kept, @given)
   @kept[call.id.number] = Kept { call, reason: :cancelled, dependents }

@@ -17,7 +17,7 @@ pub type Disk {
   // These aren't replayed, but the server has yet to decide them.
   pub readonly withdrawn: List<Call> = [],
   // The numbers of those that a cancel named. The server works out which others go with them.
-  pub readonly cancelled: Frozen<Set<Int>> = Frozen.of(Set()),
+  pub readonly undecided_cancels: Frozen<Set<Int>> = Frozen.of(Set()),
   pub readonly unsent: Set<Int> = Set(),  // The numbers of the commands that no message has had.
   pub readonly notices: List<Notice> = [],  // These wait here so that a crash can't lose them.
   pub readonly kept: Map<Int, Kept> = Map(),  // The work that didn't go through, by number.
@@ -29,7 +29,8 @@ pub type Disk {
   pub readonly shown: ProofOnly<List<Notice>> = proof_only([]),  // The notices that were taken.
   pub readonly retried: ProofOnly<List<Call>> = proof_only([]),  // Those queued again or replaced.
   pub readonly discarded: ProofOnly<List<Call>> = proof_only([]),
-  pub readonly cancels: ProofOnly<List<Int>> = proof_only([]),  // Every number that was cancelled.
+  // Every number that a cancel has ever named, whether or not the server has decided it since.
+  pub readonly all_cancels: ProofOnly<List<Int>> = proof_only([]),
 }
   claim @version == @heard.size
   claim is_board_after(@confirmed, @heard) and is_made_by(@confirmed, @heard)
@@ -54,13 +55,14 @@ pub type Disk {
     }
   }
 
-  claim every call in @withdrawn { is_cut_off(call, @withdrawn, @heard, @cancels) }
+  claim every call in @withdrawn { is_cut_off(call, @withdrawn, @heard, @all_cancels) }
 
   // A cancelled command is never pending again, and is marked until the server has decided it.
-  claim every number in @cancels { number <= @given.size }
-  claim every call in @pending { not @cancels.has(call.id.number) }
+  claim every number in @all_cancels { number <= @given.size }
+  claim every call in @pending { not @all_cancels.has(call.id.number) }
   claim every number: Int {
-    @cancelled.value.has(number) == (@cancels.has(number) and number > count_from(@heard, @name))
+    @undecided_cancels.value.has(number)
+      == (@all_cancels.has(number) and number > count_from(@heard, @name))
   }
 
   // Each command that the user gave is either pending or in just one notice, which is true.
@@ -69,8 +71,8 @@ pub type Disk {
       == if is_among(call, @given) { 1 } else { 0 }
   }
 
-  claim every notice in @shown { is_true(notice, @heard, @withdrawn, @cancels) }
-  claim every notice in @notices { is_true(notice, @heard, @withdrawn, @cancels) }
+  claim every notice in @shown { is_true(notice, @heard, @withdrawn, @all_cancels) }
+  claim every notice in @notices { is_true(notice, @heard, @withdrawn, @all_cancels) }
 
   // Each command that was rejected, withdrawn or cancelled is kept, or was retried or discarded.
   claim every call: Call {
@@ -123,10 +125,10 @@ spec fn is_withdrawn(call: Call, heard: [Decision], withdrawn: [Call]) -> Bool {
   withdrawn.has(call) or heard.has(Decision { id: call.id, verdict: :withdrawn })
 }
 
-// Whether the command depends on the rejected one, or on one of its dependents that came earlier.
-spec fn is_built_on(call: Call, rejected: Id, dependents: [Call]) -> Bool {
+// Whether the command depends on the root, or on one of the root's dependents that came earlier.
+spec fn is_built_on(call: Call, root: Id, dependents: [Call]) -> Bool {
   any id: Id {
-    depends_on(call.command, id) and (id == rejected or is_ahead(id, call, dependents))
+    depends_on(call.command, id) and (id == root or is_ahead(id, call, dependents))
   }
 }
 

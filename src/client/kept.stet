@@ -19,9 +19,10 @@ pub table Refusal | message: Str {
   no_project      | "the project doesn't exist"
 }
 
-// Removes and returns the commands that depend on a rejected one, directly or through each other.
-fn remove_dependents(edit pending: List<Call>, rejected: Id) -> List<Call> {
-  claim is_split(old pending, rejected, pending, result)
+// Removes and returns the commands that depend on the root, directly or through each other. The
+// root is the command that was rejected or cancelled.
+fn remove_dependents(edit pending: List<Call>, root: Id) -> List<Call> {
+  claim is_split(old pending, root, pending, result)
   claim every call: Call {
     pending.count_of(call) + result.count_of(call) == (old pending).count_of(call)
   }
@@ -29,9 +30,9 @@ fn remove_dependents(edit pending: List<Call>, rejected: Id) -> List<Call> {
   // Each pass follows one more link, as from a project to its task to the task's assignment.
   var found = List<Call>()
   loop {
-    lost = Set.of([rejected] + found.map(call => call.id))
+    lost = Set.of([root] + found.map(call => call.id))
     prove every call in pending {
-      call.command.needs_any(lost) == is_stranded(call, rejected, found)
+      call.command.needs_any(lost) == is_stranded(call, root, found)
     }
 
     dependents = pending.filter(call => call.command.needs_any(lost))
@@ -44,16 +45,15 @@ fn remove_dependents(edit pending: List<Call>, rejected: Id) -> List<Call> {
   }
 }
 
-// Whether `kept` and `withdrawn` are the commands of `before`, in order, and the withdrawn ones are
-// just those that depend on the rejected command or on another withdrawn one.
-spec fn is_split(before: [Call], rejected: Id, kept: [Call], withdrawn: [Call]) -> Bool {
-  withdrawn == before.filter(call => is_stranded(call, rejected, withdrawn))
-    and kept == before.filter(call => not is_stranded(call, rejected, withdrawn))
+// Whether `remaining` and `dependents` are the commands of `before`, in order, and the dependents
+// are just those that depend on the root or on another dependent.
+spec fn is_split(before: [Call], root: Id, remaining: [Call], dependents: [Call]) -> Bool {
+  dependents == before.filter(call => is_stranded(call, root, dependents))
+    and remaining == before.filter(call => not is_stranded(call, root, dependents))
 }
 
-spec fn is_stranded(call: Call, rejected: Id, withdrawn: [Call]) -> Bool {
-  depends_on(call.command, rejected)
-    or any other in withdrawn { depends_on(call.command, other.id) }
+spec fn is_stranded(call: Call, root: Id, dependents: [Call]) -> Bool {
+  depends_on(call.command, root) or any other in dependents { depends_on(call.command, other.id) }
 }
 
 // All the work that's kept, oldest first.

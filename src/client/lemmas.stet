@@ -7,7 +7,7 @@ proof fn oldest_comes_first(saved: Disk) {
   require count_from(saved.heard, saved.name) < saved.given.size
 
   spec oldest = saved.given[count_from(saved.heard, saved.name)]
-  spec is_lost = saved.cancels.has(oldest.id.number) or is_doomed(oldest.command, saved.heard)
+  spec is_lost = saved.all_cancels.has(oldest.id.number) or is_doomed(oldest.command, saved.heard)
   claim if is_lost { saved.withdrawn.first() == oldest } else { saved.pending.first() == oldest }
 
   prove every id: Id {
@@ -34,7 +34,7 @@ proof fn dependents_are_cut_off(saved: Disk, decision: Decision, dependents: [Ca
   claim is_oldest_first(dependents)
   claim every call in dependents { saved.pending.has(call) and not saved.withdrawn.has(call) }
   claim every call in dependents {
-    is_cut_off(call, dependents, saved.heard + [decision], saved.cancels)
+    is_cut_off(call, dependents, saved.heard + [decision], saved.all_cancels)
   }
 
   claim every call in dependents { is_built_on(call, decision.id, dependents) }
@@ -61,7 +61,7 @@ proof fn dependents_follow(saved: Disk, cancelled: Call, dependents: [Call]) {
   claim is_oldest_first(all)
   claim every call in all { saved.pending.has(call) and not saved.withdrawn.has(call) }
   claim every call in all {
-    is_cut_off(call, all, saved.heard, saved.cancels + [cancelled.id.number])
+    is_cut_off(call, all, saved.heard, saved.all_cancels + [cancelled.id.number])
   }
 
   claim every call in dependents { is_built_on(call, cancelled.id, dependents) }
@@ -170,7 +170,7 @@ pub proof fn log_is_behind(saved: Disk, log: [Decision]) {
   claim count_from(log, saved.name) <= saved.given.size
   claim every number: Int {
     if number > count_from(log, saved.name) {
-      answers(log, saved.name, saved.given, saved.cancels + [number])
+      answers(log, saved.name, saved.given, saved.all_cancels + [number])
     }
   }
 
@@ -181,7 +181,7 @@ pub proof fn log_is_behind(saved: Disk, log: [Decision]) {
 // Whatever else the server's log comes to have, it doesn't accept what a client has withdrawn.
 pub proof fn never_accepts_withdrawn(saved: Disk, log: [Decision]) {
   require saved.heard.is_prefix_of(log) and is_in_order(log)
-  require answers(log, saved.name, saved.given, saved.cancels)
+  require answers(log, saved.name, saved.given, saved.all_cancels)
 
   claim every call in saved.withdrawn { not was_accepted(log, call.id) }
 

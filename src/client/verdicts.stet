@@ -3,7 +3,7 @@ part of client
 
 // Whether the log is one that a server could have, given only this client's real commands.
 pub spec fn can_hear(saved: Disk, log: [Decision]) -> Bool {
-  is_in_order(log) and is_safe(log) and answers(log, saved.name, saved.given, saved.cancels)
+  is_in_order(log) and is_safe(log) and answers(log, saved.name, saved.given, saved.all_cancels)
 }
 
 // Rewinds to the server's state, brings that up to date, and replays what's still pending. It
@@ -48,7 +48,7 @@ pub fn Client.receive(edit self, patch: Patch) {
 fn Disk.learn(edit self, decision: Decision) {
   proved require decision.id.number == count_from(@heard, decision.id.author) + 1
   proved require is_safe_after(@heard, decision)
-    and is_answer(@heard, decision, @name, @given, @cancels)
+    and is_answer(@heard, decision, @name, @given, @all_cancels)
 
   claim @heard == old @heard + [decision] and @name == old @name and @given == old @given
 
@@ -89,8 +89,8 @@ fn Disk.learn(edit self, decision: Decision) {
       dependents = remove_dependents(edit @pending, decision.id)
       proof dependents_are_cut_off(old self, decision, dependents)
       merge(edit @withdrawn, dependents)
-      proof still_cut_off(dependents, @heard, @withdrawn, @heard, @cancels)
-      proof still_cut_off(old @withdrawn, old @heard, @withdrawn, @heard, @cancels)
+      proof still_cut_off(dependents, @heard, @withdrawn, @heard, @all_cancels)
+      proof still_cut_off(old @withdrawn, old @heard, @withdrawn, @heard, @all_cancels)
       proof kept_at_most_once(old self)
       proof number_is_free(call, @kept, @given)
       @kept[call.id.number] = Kept { call, reason, dependents }
@@ -99,8 +99,8 @@ fn Disk.learn(edit self, decision: Decision) {
     // The cancel or the rejection that caused this came earlier, so the user has been told.
     :withdrawn => {
       _ = remove_oldest(edit @withdrawn, decision.id)
-      _ = @cancelled.edit_value(numbers => numbers.swap_remove(decision.id.number))
-      proof still_cut_off(old @withdrawn, old @heard, @withdrawn, @heard, @cancels)
+      _ = @undecided_cancels.edit_value(numbers => numbers.swap_remove(decision.id.number))
+      proof still_cut_off(old @withdrawn, old @heard, @withdrawn, @heard, @all_cancels)
     }
   }
 }
