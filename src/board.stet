@@ -40,7 +40,6 @@ pub type Reason =
   | assigned_to(Text)
   | finished_by(Text)
   | moved_to(Text)
-  | cancelled  // Its user took it back. No board gives this reason.
 
 pub Reason is Shown {
   fn text(self) -> Text {
@@ -54,7 +53,6 @@ pub Reason is Shown {
       :assigned_to(person) => "the task is assigned to {person}"
       :finished_by(person) => "the task was finished by {person}"
       :moved_to(project) => "the task is now in {project}"
-      :cancelled => "it was cancelled"
     }
   }
 }
@@ -143,7 +141,6 @@ pub spec fn is_obstacle(reason: Reason, board: Board, author: Text, command: Com
       and board.tasks.get(target.id) is some(task)
       and task.project != target.seen_in
       and board.projects.get(task.project) == name
-    :cancelled => false
   }
 }
 

@@ -1,5 +1,5 @@
 import ./board { Status }
-import ./helpers { ann, bob, seen }
+import ./helpers { ann, bob, rejection, seen }
 import ./server { Server }
 
 // Ann and bob have both seen the project ann#1, which has the unclaimed task ann#2.
@@ -51,7 +51,7 @@ test "the loser of a race sees the winner, and is told why" {
   _ = team.ann.submit(:assign(launch_docs, "ann"), "")
   call = team.bob.submit(:assign(launch_docs, "bob"), "")
   _ = team.ann.sync(edit team.server)
-  expect team.bob.sync(edit team.server) == [:rejected(call, :assigned_to("ann"), [])]
+  expect team.bob.sync(edit team.server) == [rejection(call, :assigned_to("ann"), [])]
   expect team.bob.docs() == :assigned("ann")
 }
 
@@ -90,7 +90,7 @@ test "a crash loses neither a pending command nor a verdict that wasn't shown" {
   team.bob = team.bob.crash().restart()
   expect team.bob.docs() == :assigned("bob") and team.bob.request().calls.value == [call]
 
-  team.server.decide(call)
+  team.server.decide(call, is_cancelled: false)
   team.bob.receive(team.server.patch_since(2))
   team.bob = team.bob.crash().restart()
   expect team.bob.take_notices() == [:confirmed(call)]
@@ -109,11 +109,11 @@ test "a rejected creation is reported with its dependents, whether or not the se
     team.bob.submit(:move(launch_docs, bob(1)), ""),
   ]
 
-  for call in calls[..each(1..=5)] { team.server.decide(call) }
+  for call in calls[..each(1..=5)] { team.server.decide(call, is_cancelled: false) }
   team.bob.receive(team.server.patch_since(2))
   if each(false, true) { team.bob = team.bob.crash().restart() }
   var notices = team.bob.take_notices()
-  expect notices[0] == :rejected(calls[0], :name_taken("Office"), [calls[1], calls[3], calls[4]])
+  expect notices[0] == rejection(calls[0], :name_taken("Office"), [calls[1], calls[3], calls[4]])
   expect team.bob.view.tasks.keys() == [ann(2)] and team.bob.docs() == :assigned("bob")
   expect team.bob.submit(:finish(seen(bob(2), bob(1))), "") fails :no_task
 
@@ -133,8 +133,8 @@ test "a command that depends on two rejections is reported with the first" {
   assign = team.bob.submit(:assign(seen(bob(2), ann(1)), "bob"), "")
   move = team.bob.submit(:move(seen(bob(2), ann(1)), bob(1)), "")
   expect team.bob.sync(edit team.server) == [
-    :rejected(office, :name_taken("Office"), [move]),
-    :rejected(logo, :title_taken("Logo"), [assign]),
+    rejection(office, :name_taken("Office"), [move]),
+    rejection(logo, :title_taken("Logo"), [assign]),
   ]
   expect team.bob.request().calls.value.is_empty()
 }
@@ -160,7 +160,7 @@ test "a request has the withdrawn commands too, in the order that they were give
     team.bob.submit(:assign(seen(bob(2), bob(1)), "bob"), ""),
   ]
 
-  team.server.decide(calls[0])
+  team.server.decide(calls[0], is_cancelled: false)
   team.bob.receive(team.server.patch_since(2))
   expect team.bob.saved.pending == [calls[2]]
   expect team.bob.request() == Request { version: 4, calls: Frozen.of(copy calls[1..]) }
@@ -179,13 +179,13 @@ test "a cancel takes back a command and those built on it, and the server withdr
 
   team.bob.cancel(2)
   if each(false, true) { team.bob = team.bob.crash().restart() }
-  dependents: List<Call> = [calls[2], calls[4], calls[5]]
-  expect team.bob.take_notices() == [:cancelled(calls[1], dependents)]
+  work = Kept { call: calls[1], cause: :cancelled, dependents: [calls[2], calls[4], calls[5]] }
+  expect team.bob.take_notices() == [:failed(work)]
   expect team.bob.view.projects.values() == ["Launch", "Office"]
 
   expect team.bob.sync(edit team.server) == [:confirmed(calls[0]), :confirmed(calls[3])]
   expect team.server.log.count(decision => decision.verdict is :withdrawn) == 4
-  expect team.bob.list_kept() == [Kept { call: calls[1], reason: :cancelled, dependents }]
+  expect team.bob.list_kept() == [work]
   expect team.bob.request() == Request { version: 8, calls: Frozen.of([]) }
 }
 

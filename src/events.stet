@@ -26,13 +26,9 @@ pub fn Event.lines(self) -> List<Text> {
     :refused(label, reason) => ["refused `{label}`: {reason}"]
     :redrawn(changes) => changes.map(change => "  {change}")
     :told(:confirmed(call)) => ["confirmed {describe(call)}"]
-    :told(:rejected(call, reason, withdrawn)) => ["REJECTED {describe(call)}: {reason}"]
-      + withdrawn.map(dependent => "  withdrawn with it: {describe(dependent)}")
-    :told(:cancelled(call, dependents)) => ["cancelled {describe(call)}"]
-      + dependents.map(dependent => "  cancelled with it: {describe(dependent)}")
+    :told(:failed(work)) => failure_lines(work)
     :listed(all) => if all.is_empty() { ["nothing is kept"] } else { all.flat_map(kept_lines) }
-    :discarded(work) => ["discarded {describe(work.call)}"]
-      + work.dependents.map(dependent => "  discarded with it: {describe(dependent)}")
+    :discarded(work) => ["discarded {describe(work.call)}"] + dependent_lines(work, "discarded")
     :retried(id, way, outcomes) =>
       ["retries {id}{way_suffix(way)}"] + outcomes.flat_map(outcome_lines)
     :decided(Decision { id, verdict: :accepted(_) }) => ["accepts {id}"]
@@ -45,6 +41,14 @@ pub fn Event.lines(self) -> List<Text> {
   }
 }
 
+fn failure_lines(work: Kept) -> List<Text> {
+  match work.cause {
+    :refused(reason) =>
+      ["REJECTED {describe(work.call)}: {reason}"] + dependent_lines(work, "withdrawn")
+    :cancelled => ["cancelled {describe(work.call)}"] + dependent_lines(work, "cancelled")
+  }
+}
+
 fn outcome_lines(outcome: Outcome) -> List<Text> {
   match outcome {
     :queued(call, original) => ["queued {describe(call)}, in place of {original.id}"]
@@ -54,8 +58,11 @@ fn outcome_lines(outcome: Outcome) -> List<Text> {
 }
 
 fn kept_lines(work: Kept) -> List<Text> {
-  ["kept {describe(work.call)}: {work.reason}"]
-    + work.dependents.map(dependent => "  kept with it: {describe(dependent)}")
+  ["kept {describe(work.call)}: {work.cause}"] + dependent_lines(work, "kept")
+}
+
+fn dependent_lines(work: Kept, verb: Str) -> List<Text> {
+  work.dependents.map(dependent => "  {verb} with it: {describe(dependent)}")
 }
 
 fn describe(call: Call) -> Text { "{call.id} `{call.label}`" }

@@ -1,5 +1,5 @@
 import ./board { Reason }
-import ./helpers { ann }
+import ./helpers { ann, rejection }
 
 fn labeled(number: Int, label: Str) -> Call {
   Call { id: ann(number), command: :create_project("A"), label }
@@ -19,7 +19,7 @@ test "a rejection is printed with its reason, and every command that's withdrawn
   )
 
   dependents = List.filled_by(each(0, 1, 20), at => labeled(at + 2, "then {at}"))
-  lines = Event.told(:rejected(labeled(1, "first"), reason, dependents)).lines()
+  lines = Event.told(rejection(labeled(1, "first"), reason, dependents)).lines()
   expect lines[0] == "REJECTED ann#1 `first`: {words}"
   expect lines[1..]
     == List.filled_by(dependents.size, at => "  withdrawn with it: ann#{at + 2} `then {at}`")

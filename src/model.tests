@@ -147,18 +147,18 @@ pub fn Model.observe(edit self, entry: Entry, version: Int) {
     }
     :decided(decision) => @observe_decision(decision)
     :told(:confirmed(call)) => @observe_report(entry.node, call, :accepted)
-    :told(:rejected(call, reason, withdrawn)) => {
+    :told(:failed(Kept { call, cause: :refused(reason), dependents: withdrawn })) => {
       @observe_report(entry.node, call, :rejected(reason))
       expect withdrawn == built_on(call.id, @pending(entry.node))
       for dependent in withdrawn { @told[dependent.id] = :withdrawn }
-      @kept.push(Kept { call, reason, dependents: withdrawn })
+      @kept.push(Kept { call, cause: :refused(reason), dependents: withdrawn })
     }
-    :told(:cancelled(call, dependents)) => {
+    :told(:failed(Kept { call, cause: :cancelled, dependents })) => {
       expect @pending(entry.node).has(call) and not @decided.has(call.id)
       expect dependents == built_on(call.id, @pending(entry.node))
       for taken_back in [call] + dependents { @told[taken_back.id] = :withdrawn }
       @cancelled.add(call.id)
-      @kept.push(Kept { call, reason: :cancelled, dependents })
+      @kept.push(Kept { call, cause: :cancelled, dependents })
     }
     :redrawn(changes) => for change in changes {
       redraw(edit @screens.get_or_insert(entry.node, []), change)
@@ -306,7 +306,7 @@ fn Model.retry(edit self, id: Id, way: Way<Name>, version: Int) -> List<Text> {
     if @objection(items, call) is some(reason) {
       dependents = built_on(original.id, waiting)
       waiting.retain(other => not dependents.has(other))
-      @kept.push(Kept { call: original, reason, dependents })
+      @kept.push(Kept { call: original, cause: :refused(reason), dependents })
       lines.push("kept {original.id} `{original.label}`: {reason}")
       for other in dependents { lines.push("  kept with it: {other.id} `{other.label}`") }
     } else {

@@ -28,7 +28,7 @@ pub fn Server.new() -> Server { Server {} }
 
 // Decides a command if it's the next one from its client. An earlier one has been decided already,
 // and a later one has overtaken another, and will be sent again.
-pub fn Server.decide(edit self, call: Call, is_cancelled: Bool = false) {
+pub fn Server.decide(edit self, call: Call, is_cancelled: Bool) {
   claim if call.id.number == count_from(old @log, call.id.author) + 1 {
     @log.size == old @log.size + 1
       and (old @log).is_prefix_of(@log)

@@ -202,7 +202,9 @@ pub fn World.cancel(edit self, name: Str, number: Int) {
 pub proof fn cancelled_stays_undone(world: World, name: Text, call: Call) {
   require world.devices.has(name)
   require any notice in told_to(name, world.taken) + told_to(name, world.entries) {
-    notice is :cancelled(named, dependents) and (call == named or dependents.has(call))
+    notice is :failed(work)
+      and work.cause is :cancelled
+      and (call == work.call or work.dependents.has(call))
   }
 
   claim not was_accepted(log_of(world.server), call.id)

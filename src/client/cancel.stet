@@ -31,7 +31,7 @@ pub fn Client.cancel(edit self, number: Int) {
 // they're kept under that number and in one new notice. Other kept work has to be as it was.
 spec fn is_cancel_of(number: Int, before: Disk, after: Disk) -> Bool {
   after.kept.get(number) is some(work)
-    and work.reason is :cancelled
+    and work.cause is :cancelled
     and before.pending.has(work.call)
     and is_split(
       before.pending.filter(call => call != work.call),
@@ -39,7 +39,7 @@ spec fn is_cancel_of(number: Int, before: Disk, after: Disk) -> Bool {
       after.pending,
       work.dependents,
     )
-    and after.notices == before.notices + [:cancelled(work.call, work.dependents)]
+    and after.notices == before.notices + [:failed(work)]
     and after.all_cancels == before.all_cancels + [number]
     and every other, was in before.kept { after.kept.get(other) == was }
 }
@@ -62,6 +62,7 @@ fn Disk.take_back(edit self, at: Int) {
   proof still_cut_off(old @withdrawn, @heard, @withdrawn, @heard, @all_cancels)
   proof kept_at_most_once(old self)
   proof number_is_free(call, @kept, @given)
-  @kept[call.id.number] = Kept { call, reason: :cancelled, dependents }
-  @notices.push(:cancelled(call, dependents))
+  work = Kept { call, cause: :cancelled, dependents }
+  @kept[call.id.number] = work
+  @notices.push(:failed(work))
 }

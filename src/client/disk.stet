@@ -4,8 +4,7 @@ part of client
 // How one of the user's commands ended.
 pub type Notice =
   | confirmed(Call)
-  | rejected(Call, Reason, withdrawn: List<Call>)
-  | cancelled(Call, dependents: List<Call>)
+  | failed(Kept)  // It was rejected or cancelled, and took its dependents with it.
 
 // All that a client saves. Each of the client's methods is one transaction on it.
 pub type Disk {
@@ -96,28 +95,25 @@ spec fn times_reported(call: Call, notices: [Notice]) -> Int {
 spec fn mentions(notice: Notice, call: Call) -> Int {
   match notice {
     :confirmed(subject) => if subject == call { 1 } else { 0 }
-    :rejected(subject, _, dependents) | :cancelled(subject, dependents) => dependents.count_of(call)
-      + if subject == call { 1 } else { 0 }
+    :failed(work) => times_in(work, call)
   }
 }
 
-// Whether the notice has the server's verdict and reason. Each command that goes with a rejected or
-// cancelled one has to be built on it, and to be withdrawn by the server, now or later.
+// Whether the notice says what really became of its command. Each command that goes with a failed
+// one has to be built on it, and to be withdrawn by the server, now or later.
 spec fn is_true(notice: Notice, heard: [Decision], withdrawn: [Call], cancels: [Int]) -> Bool {
   match notice {
     :confirmed(call) => was_accepted(heard, call.id)
-    :rejected(call, reason, dependents) => heard.has(Decision {
-      id: call.id,
-      verdict: :rejected(reason),
-    })
-      and every each in dependents {
+    :failed(Kept { call, cause, dependents }) => {
+      is_real_cause = match cause {
+        :refused(reason) => heard.has(Decision { id: call.id, verdict: :rejected(reason) })
+        :cancelled => cancels.has(call.id.number) and is_withdrawn(call, heard, withdrawn)
+      }
+
+      is_real_cause and every each in dependents {
         is_built_on(each, call.id, dependents) and is_withdrawn(each, heard, withdrawn)
       }
-    :cancelled(call, dependents) => cancels.has(call.id.number)
-      and is_withdrawn(call, heard, withdrawn)
-      and every each in dependents {
-        is_built_on(each, call.id, dependents) and is_withdrawn(each, heard, withdrawn)
-      }
+    }
   }
 }
 

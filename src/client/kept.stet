@@ -2,7 +2,20 @@
 part of client
 
 // A command that was turned down or cancelled, and the later ones that depend on it, oldest first.
-pub data Kept { call: Call, reason: Reason, dependents: List<Call> }
+pub data Kept { call: Call, cause: Cause, dependents: List<Call> }
+
+pub type Cause =
+  | refused(Reason)  // The server rejected it or, in a retry, the view didn't allow it.
+  | cancelled
+
+pub Cause is Shown {
+  fn text(self) -> Text {
+    match self {
+      :refused(reason) => reason.text()
+      :cancelled => "it was cancelled"
+    }
+  }
+}
 
 spec fn times_in(work: Kept, call: Call) -> Int {
   work.dependents.count_of(call) + if work.call == call { 1 } else { 0 }

@@ -173,7 +173,7 @@ fn Client.give_again(edit self, original: Call, way: Way<Id>) -> Outcome {
     command = renew(original.command, way, @saved.stand_ins, @view)
     @queue(command, actions.describe(command, @view).label())
   } catch reason {
-    return :kept(Kept { call: original, reason, dependents: [] })
+    return :kept(Kept { call: original, cause: :refused(reason), dependents: [] })
   }
 
   if call.command is :create_project(_) | :add_task(_, _) {

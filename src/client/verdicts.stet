@@ -65,10 +65,10 @@ fn Disk.learn(edit self, decision: Decision) {
   // A rejection is reported in one notice, along with all that it takes out of the queue.
   claim if decision.id.author == @name and decision.verdict is :rejected(reason) {
     @notices.size == old @notices.size + 1
-      and @notices[old @notices.size] is :rejected(call, reported, withdrawn)
-      and call.id == decision.id
-      and reported == reason
-      and is_split((old @pending)[1..], decision.id, @pending, withdrawn)
+      and @notices[old @notices.size] is :failed(work)
+      and work.call.id == decision.id
+      and work.cause == :refused(reason)
+      and is_split((old @pending)[1..], decision.id, @pending, work.dependents)
   }
 
   prove if decision.id.author == @name {
@@ -93,8 +93,9 @@ fn Disk.learn(edit self, decision: Decision) {
       proof still_cut_off(old @withdrawn, old @heard, @withdrawn, @heard, @all_cancels)
       proof kept_at_most_once(old self)
       proof number_is_free(call, @kept, @given)
-      @kept[call.id.number] = Kept { call, reason, dependents }
-      @notices.push(:rejected(call, reason, dependents))
+      work = Kept { call, cause: :refused(reason), dependents }
+      @kept[call.id.number] = work
+      @notices.push(:failed(work))
     }
     // The cancel or the rejection that caused this came earlier, so the user has been told.
     :withdrawn => {
