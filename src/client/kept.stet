@@ -32,6 +32,70 @@ pub table Refusal | message: Str {
   no_project      | "the project doesn't exist"
 }
 
+// Takes the pending command at this position out of the queue, with those that depend on it.
+// They're kept under its number, and its user gets one notice of them all.
+fn Disk.set_aside(edit self, at: Int, cause: Cause) {
+  proved require 0 <= at < @pending.size
+
+  // The server can only have rejected the oldest command that has no verdict.
+  proved require if cause is :refused(_) {
+    at == 0 and @pending[at].id.number == count_from(@heard, @name) + 1
+  }
+
+  spec id = (old @pending)[at].id
+  claim is_set_aside(id.number, cause, old self, self)
+  claim match cause {
+    :refused(reason) => @heard == old @heard + [Decision { id, verdict: :rejected(reason) }]
+      and @all_cancels == old @all_cancels
+    :cancelled => @heard == old @heard and @all_cancels == old @all_cancels + [id.number]
+  }
+
+  call = @pending.remove(at)
+  proof leaves_the_others(old @pending, at)
+  prove @pending == (old @pending).filter(other => other != call)
+  dependents = remove_dependents(edit @pending, call.id)
+  proof dependents_follow(old self, call, dependents)
+  proof the_rest_stand(old self, call, @pending, dependents)
+
+  // The server has yet to decide the dependents, and the command too if it's cancelled.
+  match cause {
+    :refused(reason) => {
+      @version += 1
+      @heard = proof_only(@heard + [Decision { id: call.id, verdict: :rejected(reason) }])
+      merge(edit @withdrawn, dependents)
+    }
+    :cancelled => {
+      _ = @undecided_cancels.edit_value(numbers => numbers.add(call.id.number))
+      @all_cancels = proof_only(@all_cancels + [call.id.number])
+      merge(edit @withdrawn, [call] + dependents)
+    }
+  }
+
+  proof none_is_lost(old self, call, dependents, @pending, @withdrawn, @heard)
+  proof all_are_cut_off(old self, call, dependents, @withdrawn, @heard, @all_cancels)
+  proof kept_at_most_once(old self)
+  proof number_is_free(call, @kept, @given)
+  work = Kept { call, cause, dependents }
+  @kept[call.id.number] = work
+  @notices.push(:failed(work))
+}
+
+// Whether the command with this number has left the queue, with just those that depend on it, and
+// they're kept under that number and in one new notice. Other kept work has to be as it was.
+spec fn is_set_aside(number: Int, cause: Cause, before: Disk, after: Disk) -> Bool {
+  after.kept.get(number) is some(work)
+    and work.cause == cause
+    and before.pending.has(work.call)
+    and is_split(
+      before.pending.filter(call => call != work.call),
+      work.call.id,
+      after.pending,
+      work.dependents,
+    )
+    and after.notices == before.notices + [:failed(work)]
+    and every other, was in before.kept { after.kept.get(other) == was }
+}
+
 // Removes and returns the commands that depend on the root, directly or through each other. The
 // root is the command that was rejected or cancelled.
 fn remove_dependents(edit pending: List<Call>, root: Id) -> List<Call> {

@@ -25,46 +25,19 @@ proof fn oldest_comes_first(saved: Disk) {
   prove if saved.withdrawn.has(oldest) { saved.withdrawn.first() == oldest and is_lost }
 }
 
-// What a rejection takes out of the queue is fit to join the withdrawn commands.
-proof fn dependents_are_cut_off(saved: Disk, decision: Decision, dependents: [Call]) {
-  require decision.verdict is :rejected(_) and saved.pending.size > 0
-  require dependents
-    == saved.pending[1..].filter(call => is_stranded(call, decision.id, dependents))
-
-  claim is_oldest_first(dependents)
-  claim every call in dependents { saved.pending.has(call) and not saved.withdrawn.has(call) }
-  claim every call in dependents {
-    is_cut_off(call, dependents, saved.heard + [decision], saved.all_cancels)
-  }
-
-  claim every call in dependents { is_built_on(call, decision.id, dependents) }
-
-  prove every other in dependents { not was_accepted(saved.heard, other.id) } by {
-    verdict_is_final(saved.heard, other.id)
-  }
-
-  prove every call in dependents {
-    every other in dependents {
-      if depends_on(call.command, other.id) { other.id.number < call.id.number }
-    }
-  }
-}
-
-// What a cancel takes out of the queue is fit to join the withdrawn commands.
-proof fn dependents_follow(saved: Disk, cancelled: Call, dependents: [Call]) {
-  require saved.pending.has(cancelled)
+// A rejected or cancelled command and its dependents are fit to join the withdrawn commands.
+proof fn dependents_follow(saved: Disk, root: Call, dependents: [Call]) {
+  require saved.pending.has(root)
   require dependents == saved.pending
-    .filter(call => call != cancelled)
-    .filter(call => is_stranded(call, cancelled.id, dependents))
+    .filter(call => call != root)
+    .filter(call => is_stranded(call, root.id, dependents))
 
-  spec all = [cancelled] + dependents
-  claim is_oldest_first(all)
+  spec all = [root] + dependents
+  claim is_oldest_first(dependents) and is_oldest_first(all)
   claim every call in all { saved.pending.has(call) and not saved.withdrawn.has(call) }
-  claim every call in all {
-    is_cut_off(call, all, saved.heard, saved.all_cancels + [cancelled.id.number])
+  claim every call in dependents {
+    root.id.number < call.id.number and is_built_on(call, root.id, dependents)
   }
-
-  claim every call in dependents { is_built_on(call, cancelled.id, dependents) }
 
   prove every other in all { saved.pending.has(other) }
   prove every other in all { not was_accepted(saved.heard, other.id) } by {
@@ -79,27 +52,97 @@ proof fn dependents_follow(saved: Disk, cancelled: Call, dependents: [Call]) {
 
   prove is_oldest_first(dependents)
 
-  // Each link leads back to an earlier command, so the first dependent's is to the cancelled one.
-  prove if dependents.size > 0 { cancelled.id.number < dependents[0].id.number }
+  // Each link leads back to an earlier command, so the first dependent's is to the root.
+  prove if dependents.size > 0 { root.id.number < dependents[0].id.number }
 }
 
-// What a cancel leaves in the queue still has all that it depends on.
-proof fn the_rest_stand(saved: Disk, cancelled: Call, rest: [Call], dependents: [Call]) {
-  require is_split(saved.pending.filter(call => call != cancelled), cancelled.id, rest, dependents)
+// What a rejection or a cancel leaves in the queue is in order, and has all that it depends on.
+proof fn the_rest_stand(saved: Disk, root: Call, rest: [Call], dependents: [Call]) {
+  require is_split(saved.pending.filter(call => call != root), root.id, rest, dependents)
 
+  claim is_oldest_first(rest)
   claim every call in rest {
     every id: Id {
       if depends_on(call.command, id) { was_accepted(saved.heard, id) or is_ahead(id, call, rest) }
     }
   }
 
+  prove is_oldest_first(saved.pending.filter(call => call != root))
   prove every call in rest {
-    saved.pending.has(call) and not is_stranded(call, cancelled.id, dependents)
+    saved.pending.has(call) and not is_stranded(call, root.id, dependents)
   }
 
-  prove every other in saved.pending {
-    other == cancelled or rest.has(other) or dependents.has(other)
+  prove every other in saved.pending { other == root or rest.has(other) or dependents.has(other) }
+}
+
+// Once a command and its dependents have left the queue, each command that has no verdict is still
+// either pending or withdrawn. The root has a verdict if it was rejected, and otherwise is
+// withdrawn.
+proof fn none_is_lost(
+  saved: Disk,
+  root: Call,
+  dependents: [Call],
+  pending: [Call],
+  withdrawn: [Call],
+  heard: [Decision],
+) {
+  spec decided = count_from(heard, saved.name)
+  spec was_decided = count_from(saved.heard, saved.name)
+
+  require saved.pending.has(root)
+  require is_split(saved.pending.filter(call => call != root), root.id, pending, dependents)
+  require decided == was_decided or decided == was_decided + 1 == root.id.number
+  require every call: Call {
+    withdrawn.has(call)
+      == (saved.withdrawn.has(call)
+        or dependents.has(call)
+        or (call == root and decided == was_decided))
   }
+
+  claim every call in pending { is_undecided(call, saved.name, saved.given, heard) }
+  claim every call in withdrawn { is_undecided(call, saved.name, saved.given, heard) }
+  claim every at in decided..saved.given.size {
+    pending.has(saved.given[at]) != withdrawn.has(saved.given[at])
+  }
+
+  prove every call: Call {
+    saved.pending.has(call) == (call == root or pending.has(call) or dependents.has(call))
+  }
+
+  prove every call in pending { call != root and not dependents.has(call) }
+  prove every call in dependents { call != root }
+  prove every call in saved.pending { not saved.withdrawn.has(call) }
+}
+
+// Once a root's dependents have joined the withdrawn commands, the server will withdraw all of
+// them.
+proof fn all_are_cut_off(
+  saved: Disk,
+  root: Call,
+  dependents: [Call],
+  withdrawn: [Call],
+  heard: [Decision],
+  cancels: [Int],
+) {
+  spec is_cancelled = cancels.has(root.id.number)
+
+  require is_cancelled or has_failed(heard, root.id)
+  require saved.heard.is_prefix_of(heard) and saved.all_cancels.is_prefix_of(cancels)
+  require every call in dependents {
+    root.id.number < call.id.number and is_built_on(call, root.id, dependents)
+  }
+
+  require every call: Call {
+    withdrawn.has(call)
+      == (saved.withdrawn.has(call) or dependents.has(call) or (call == root and is_cancelled))
+  }
+
+  claim every call in withdrawn { is_cut_off(call, withdrawn, heard, cancels) }
+
+  still_cut_off(saved.withdrawn, saved.heard, withdrawn, heard, cancels)
+  prove if is_cancelled { withdrawn.has(root) }
+  prove every call in dependents { withdrawn.has(call) }
+  prove every call in dependents { is_cut_off(call, withdrawn, heard, cancels) }
 }
 
 // A queue has no command twice.

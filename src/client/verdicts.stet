@@ -77,32 +77,22 @@ fn Disk.learn(edit self, decision: Decision) {
     oldest_comes_first(self)
   }
 
+  if decision.id.author == @name and decision.verdict is :rejected(reason) {
+    return @set_aside(0, :refused(reason))
+  }
+
   @version += 1
   @heard = proof_only(@heard + [decision])
   if decision.verdict is :accepted(change) { @confirmed.apply(change) }
   if decision.id.author != @name { return }
 
-  match decision.verdict {
-    :accepted(_) => @notices.push(:confirmed(remove_oldest(edit @pending, decision.id)))
-    :rejected(reason) => {
-      call = remove_oldest(edit @pending, decision.id)
-      dependents = remove_dependents(edit @pending, decision.id)
-      proof dependents_are_cut_off(old self, decision, dependents)
-      merge(edit @withdrawn, dependents)
-      proof still_cut_off(dependents, @heard, @withdrawn, @heard, @all_cancels)
-      proof still_cut_off(old @withdrawn, old @heard, @withdrawn, @heard, @all_cancels)
-      proof kept_at_most_once(old self)
-      proof number_is_free(call, @kept, @given)
-      work = Kept { call, cause: :refused(reason), dependents }
-      @kept[call.id.number] = work
-      @notices.push(:failed(work))
-    }
+  if decision.verdict is :withdrawn {
     // The cancel or the rejection that caused this came earlier, so the user has been told.
-    :withdrawn => {
-      _ = remove_oldest(edit @withdrawn, decision.id)
-      _ = @undecided_cancels.edit_value(numbers => numbers.swap_remove(decision.id.number))
-      proof still_cut_off(old @withdrawn, old @heard, @withdrawn, @heard, @all_cancels)
-    }
+    _ = remove_oldest(edit @withdrawn, decision.id)
+    _ = @undecided_cancels.edit_value(numbers => numbers.swap_remove(decision.id.number))
+    proof still_cut_off(old @withdrawn, old @heard, @withdrawn, @heard, @all_cancels)
+  } else {
+    @notices.push(:confirmed(remove_oldest(edit @pending, decision.id)))
   }
 }
 
