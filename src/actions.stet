@@ -1,4 +1,4 @@
-// Commands as a user puts them, with names where a Command has ids.
+// The steps that a user can take, and how they're read and worded.
 import ./board { Board, Reason, is_as_seen, is_located }
 import ./commands { Command, Id, TaskRef, depends_on }
 
@@ -16,7 +16,22 @@ pub TaskPath is Shown {
   fn text(self) -> Text { "{@project}/{@title}" }
 }
 
+// Anything that a user can type.
 pub type Action =
+  | give(TypedCommand)
+  | cancel(Number)
+  | list_kept
+  | discard(Number)
+  | retry(Number, Way<Name>)
+
+// A command's place among its user's commands.
+pub type Number = Int where 1 <= it <= 4_294_967_295
+
+// How a retry changes its first command. A user gives the project by name, and a client by id.
+pub type Way<Project> = unchanged | named(Name) | into(Project)
+
+// A command as a user puts it, with names where a Command has ids.
+pub type TypedCommand =
   | create(project: Name)
   | delete_project(project: Name)
   | add(TaskPath)
@@ -27,6 +42,25 @@ pub type Action =
   | delete_task(TaskPath)
 
 pub fn Action.label(self) -> Text {
+  match self {
+    :give(command) => command.label()
+    :cancel(number) => "cancel {number}"
+    :list_kept => "kept"
+    :discard(number) => "discard {number}"
+    :retry(number, way) => "retry {number}{way_suffix(way)}"
+  }
+}
+
+// The words that follow a retry's number.
+pub fn way_suffix(way: Way<Name>) -> Text {
+  match way {
+    :unchanged => ""
+    :named(name) => " as {name}"
+    :into(project) => " into {project}"
+  }
+}
+
+pub fn TypedCommand.label(self) -> Text {
   match self {
     :create(project) => "create {project}"
     :delete_project(project) => "delete {project}"
@@ -40,6 +74,20 @@ pub fn Action.label(self) -> Text {
 }
 
 pub fn parse(words: [Str]) -> Action? {
+  match words {
+    ["cancel", number] => :cancel(try parse_number(number))
+    ["kept"] => :list_kept
+    ["discard", number] => :discard(try parse_number(number))
+    ["retry", number] => :retry(try parse_number(number), :unchanged)
+    ["retry", number, "as", name] => :retry(try parse_number(number), :named(try Name.of(name)))
+    ["retry", number, "into", name] => :retry(try parse_number(number), :into(try Name.of(name)))
+    else => :give(try parse_command(words))
+  }
+}
+
+fn parse_number(digits: Str) -> Number? { Number.of(try digits.parse_digits(10)) }
+
+fn parse_command(words: [Str]) -> TypedCommand? {
   match words {
     ["create", project] => :create(try Name.of(project))
     ["delete", path] if path.has('/') => :delete_task(try parse_path(path))
@@ -58,48 +106,9 @@ fn parse_path(word: Str) -> TaskPath? {
   TaskPath { project: try Name.of(project), title: try Name.of(try title) }
 }
 
-// What a user can do with the work that's kept for them.
-pub type KeptAction = list | discard(Number) | retry(Number, Way<Name>)
-
-// A command's place among its user's commands.
-pub type Number = Int where 1 <= it <= 4_294_967_295
-
-// How a retry changes its first command. A user gives the project by name, and a client by id.
-pub type Way<Project> = unchanged | named(Name) | into(Project)
-
-pub fn KeptAction.label(self) -> Text {
-  match self {
-    :list => "kept"
-    :discard(number) => "discard {number}"
-    :retry(number, way) => "retry {number}{way_suffix(way)}"
-  }
-}
-
-// The words that follow a retry's number.
-pub fn way_suffix(way: Way<Name>) -> Text {
-  match way {
-    :unchanged => ""
-    :named(name) => " as {name}"
-    :into(project) => " into {project}"
-  }
-}
-
-pub fn parse_kept_action(words: [Str]) -> KeptAction? {
-  match words {
-    ["kept"] => :list
-    ["discard", number] => :discard(try parse_number(number))
-    ["retry", number] => :retry(try parse_number(number), :unchanged)
-    ["retry", number, "as", name] => :retry(try parse_number(number), :named(try Name.of(name)))
-    ["retry", number, "into", name] => :retry(try parse_number(number), :into(try Name.of(name)))
-    else => none
-  }
-}
-
-pub fn parse_number(digits: Str) -> Number? { Number.of(try digits.parse_digits(10)) }
-
 // Looks the names up on the user's screen. This happens just once, so a replayed command still
 // means what its user was looking at, even if someone else has since taken the name.
-pub fn Action.resolve(self, view: Board) -> Command {
+pub fn TypedCommand.resolve(self, view: Board) -> Command {
   // A command depends on each project and task that its user named, and on nothing else.
   claim if succeeds {
     every id: Id { depends_on(result, id) == is_named(id, self, view) }
@@ -123,9 +132,9 @@ pub fn Action.resolve(self, view: Board) -> Command {
 }
 
 // Whether the user's words name this row of their screen. A task's path names its project too.
-spec fn is_named(id: Id, action: Action, view: Board) -> Bool {
+spec fn is_named(id: Id, typed: TypedCommand, view: Board) -> Bool {
   project = view.projects.get(id)
-  match action {
+  match typed {
     :create(_) => false
     :delete_project(name) => project == name
     :add(path) => project == path.project
@@ -174,7 +183,7 @@ fn find_task(view: Board, path: TaskPath) -> TaskRef {
 }
 
 // How a user would put the command now. It fails if something that it names isn't on their screen.
-pub fn describe(command: Command, view: Board) -> Action {
+pub fn describe(command: Command, view: Board) -> TypedCommand {
   match command {
     :create_project(name) => :create(Name(name))
     :delete_project(project) => :delete_project(name_of(project, view))

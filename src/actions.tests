@@ -3,12 +3,12 @@ import ./helpers { ann, board_of, seen }
 
 fn read_words(line: Str) -> Action? { parse(line.words().list()) }
 
-test "an action's label reads back as the same action" (action: Action) {
-  expect read_words(action.label()) == action
+test "a command's label reads back as the same command" (typed: TypedCommand) {
+  expect read_words(typed.label()) == :give(typed)
 }
 
-test "a step on kept work reads back from its label" (action: KeptAction) {
-  expect parse_kept_action(action.label().words().list()) == action
+test "any action reads back from its label" (action: Action) {
+  expect read_words(action.label()) == action
 }
 
 test "a malformed action is refused" {
@@ -40,7 +40,8 @@ fn resolved(line: Str) -> Command {
     :put_task(ann(6), Task { project: ann(1), title: "Logo", status: :done("bob") }),
   ])
 
-  (read_words(line) else panic("not an action")).resolve(view)
+  some(:give(typed)) = read_words(line) else panic("not a command")
+  typed.resolve(view)
 }
 
 expect resolved("create D") == :create_project("D")

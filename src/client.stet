@@ -23,6 +23,19 @@ pub type Client {
   claim has_only(@view, @saved.confirmed, @saved.pending)
   claim @undecided.value == @saved.given[count_from(@saved.heard, @saved.name)..]
 
+// Why a cancel, a discard or a retry does nothing.
+pub table Refusal | message: Str {
+  not_pending     | "that command can't be cancelled"
+  already_sent    | "that command has already been sent"
+  not_kept        | "nothing is kept under that number"
+  wrong_way       | "that command can't be retried that way"
+  no_project      | "the project doesn't exist"
+}
+
+pub Refusal is Shown {
+  fn text(self) -> Text { @message }
+}
+
 // Whether each project and task in the view is confirmed, or comes from a pending command.
 spec fn has_only(view: Board, confirmed: Board, pending: [Call]) -> Bool {
   every id: Id {

@@ -1,6 +1,6 @@
 // Made-up users. They choose from only a few names, so that they often get in each other's way.
 import random
-import ./actions { Action, KeptAction, Name, Number, TaskPath, Way }
+import ./actions { Action, Name, Number, TaskPath, TypedCommand, Way }
 import ./board { Board }
 import ./client { Kept, fits }
 import ./commands { Id }
@@ -34,17 +34,18 @@ pub fn Crowd.step(edit self, edit run: World) {
   :up(running) = run.devices[name].client else return
 
   // Without retries no number is drawn here, so a seed's run doesn't depend on what's kept.
-  if @retries > 0 and not running.saved.kept.is_empty() and @rng.below(100) < @retries {
-    action = @choose_for_kept(running.saved.kept, running.view)
-    run.act_on_kept(name, action)
+  turns_to_kept = @retries > 0 and not running.saved.kept.is_empty() and @rng.below(100) < @retries
+  action: Action = if turns_to_kept {
+    @choose_for_kept(running.saved.kept, running.view)
   } else {
-    action = @choose(name, running.view)
-    run.act(name, action)
+    :give(@choose(name, running.view))
   }
+
+  run.act(name, action)
 }
 
 // Chooses some kept work, and either discards it or retries it in a way that fits it.
-fn Crowd.choose_for_kept(edit self, all: Map<Int, Kept>, view: Board) -> KeptAction {
+fn Crowd.choose_for_kept(edit self, all: Map<Int, Kept>, view: Board) -> Action {
   call = all.value_at(@rng.below(all.size)).call
   number = Number(call.id.number)
   if @rng.chance(0.2) { return :discard(number) }
@@ -60,22 +61,22 @@ fn Crowd.choose_for_kept(edit self, all: Map<Int, Kept>, view: Board) -> KeptAct
   :retry(number, ways[@rng.below(ways.size)])
 }
 
-// Chooses an action that the user's screen allows, unless several tries find none.
-fn Crowd.choose(edit self, name: Name, view: Board) -> Action {
+// Chooses a command that the user's screen allows, unless several tries find none.
+fn Crowd.choose(edit self, name: Name, view: Board) -> TypedCommand {
   for _ in 0..30 {
-    action = @propose(name, view)
-    if is_allowed(action, name, view) { return action }
+    typed = @propose(name, view)
+    if is_allowed(typed, name, view) { return typed }
   }
 
   @propose(name, view)
 }
 
-fn is_allowed(action: Action, name: Name, view: Board) -> Bool {
-  command = action.resolve(view) catch _ { return false }
+fn is_allowed(typed: TypedCommand, name: Name, view: Board) -> Bool {
+  command = typed.resolve(view) catch _ { return false }
   view.ruling(Id { author: name, number: 0 }, command) is :allowed(_)
 }
 
-fn Crowd.propose(edit self, name: Name, view: Board) -> Action {
+fn Crowd.propose(edit self, name: Name, view: Board) -> TypedCommand {
   project = pick(edit @rng, projects)
   path = @task_on(view) else TaskPath { project, title: pick(edit @rng, titles) }
   match @rng.below(20) {

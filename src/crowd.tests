@@ -48,7 +48,7 @@ test "any mix of faults and moves agrees with the model" (
         model.follow(edit run)
       }
       :cancel(choice) => for name in users.names {
-        run.cancel(name, model.pick_pending(name, choice))
+        run.act(name, :cancel(model.pick_pending(name, choice)))
       }
       :deliver_one => _ = run.step(run.now + 1000)
       :crash(who) => run.stop(who.name)
@@ -243,13 +243,7 @@ fn Model.take_turn(edit self, edit run: World, turn: Recovery, choice: u8) {
 // Takes the steps with no time between them.
 fn Model.play(edit self, edit run: World, steps: Str) {
   for step in script.parse("clients ann bob\n{steps}").steps {
-    match step {
-      :act(name, action) => run.act(name, action)
-      :act_on_kept(name, action) => run.act_on_kept(name, action)
-      :cancel(name, number) => run.cancel(name, number)
-      else => step.perform(edit run)
-    }
-
+    if step is :act(name, action) { run.act(name, action) } else { step.perform(edit run) }
     @follow(edit run)
   }
 }

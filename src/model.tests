@@ -251,7 +251,7 @@ fn Model.observe_refusal(self, author: Str, label: Str, reason: Str, version: In
     return
   }
 
-  (number, way): (Int, Way<Name>) = match actions.parse_kept_action(label.words().list()) {
+  (number, way): (Int, Way<Name>) = match actions.parse(label.words().list()) {
     some(:discard(number)) => (number, :unchanged)
     some(:retry(number, way)) => (number, way)
     else => return

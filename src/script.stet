@@ -1,11 +1,9 @@
 // A script says who does what, and what goes wrong, one step on each line.
-import ./actions { Action, KeptAction, Name, Number }
+import ./actions { Action, Name }
 import ./world { World, server_name }
 
 pub type Step =
   | act(client: Text, Action)
-  | act_on_kept(client: Text, KeptAction)
-  | cancel(client: Text, Number)
   | offline(client: Text)
   | online(client: Text)
   | crash(node: Text)
@@ -78,18 +76,9 @@ fn parse_clients(words: [Str]) -> Set<Text> {
 
 fn parse_step(words: [Str], clients: Set<Text>) -> Step {
   match words {
-    [first, "kept" | "discard" | "retry", ..] if first.strip_suffix(":") is some(name) => {
-      action = actions.parse_kept_action(words[1..]) else fail Problem.bad_kept_action
-      :act_on_kept(known_client(name, clients), action)
-    }
-    [first, "cancel", ..] if first.strip_suffix(":") is some(name) => {
-      [_, _, digits] = words else fail Problem.bad_cancel
-      number = actions.parse_number(digits) else fail Problem.bad_cancel
-      :cancel(known_client(name, clients), number)
-    }
     [first, ..] if first.strip_suffix(":") is some(name) => {
-      action = actions.parse(words[1..]) else fail Problem.bad_action
-      if action is :assign(_, person) { _ = known_client(person, clients) }
+      action = actions.parse(words[1..]) else fail usage_for(words[1..])
+      if action is :give(:assign(_, person)) { _ = known_client(person, clients) }
       :act(known_client(name, clients), action)
     }
     ["offline", name] => :offline(known_client(name, clients))
@@ -102,6 +91,15 @@ fn parse_step(words: [Str], clients: Set<Text>) -> Step {
     }
     ["settle"] => :settle
     else => fail Problem.bad_step
+  }
+}
+
+// What to tell a user whose words aren't an action. It goes by what they seem to have meant.
+fn usage_for(words: [Str]) -> Problem {
+  match words {
+    ["cancel", ..] => :bad_cancel
+    ["kept" | "discard" | "retry", ..] => :bad_kept_action
+    else => :bad_action
   }
 }
 
@@ -119,14 +117,6 @@ pub fn Step.perform(self, edit run: World) {
     :act(name, action) => {
       run.act(name, action)
       run.wait(1)  // Otherwise a long script would give all its commands before any verdict came.
-    }
-    :act_on_kept(name, action) => {
-      run.act_on_kept(name, action)
-      run.wait(1)
-    }
-    :cancel(name, number) => {
-      run.cancel(name, number)
-      run.wait(1)
     }
     :offline(name) => run.set_online(name, false)
     :online(name) => run.set_online(name, true)

@@ -6,7 +6,7 @@ test "every kind of step, with comments, blank lines and CR LF" {
 
   expect script.clients == ["ann", "bob"]
   expect script.steps == [
-    :act("bob", :create("Launch")),
+    :act("bob", :give(:create("Launch"))),
     :offline("ann"),
     :online("ann"),
     :crash("server"),
@@ -83,7 +83,7 @@ table LineEnd | content: Str {
 
 test "a kept command's number is from 1 to 4294967295" {
   expect parse("clients ann\nann: discard 01\nann: discard 4294967295").steps
-    == [:act_on_kept("ann", :discard(1)), :act_on_kept("ann", :discard(4294967295))]
+    == [:act("ann", :discard(1)), :act("ann", :discard(4294967295))]
 
   number = each("", "0", "4294967296", "99999999999999999999", "-1", "+1", "1.0", "ann#1", "1 2")
   expect mistake("clients ann\nann: {each("discard", "retry")} {number}") == (2, :bad_kept_action)
@@ -91,7 +91,7 @@ test "a kept command's number is from 1 to 4294967295" {
 
 test "a cancel has a number from 1 to 4294967295, and nothing else" {
   expect parse("clients ann\nann: cancel 01\nann: cancel 4294967295").steps
-    == [:cancel("ann", 1), :cancel("ann", 4294967295)]
+    == [:act("ann", :cancel(1)), :act("ann", :cancel(4294967295))]
 
   rest = each("", "0", "4294967296", "-1", "+1", "ann#1", "1 2", "1 as P")
   expect mistake("clients ann\nann: cancel {rest}") == (2, :bad_cancel)

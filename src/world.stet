@@ -1,6 +1,6 @@
 // A server and its clients, run on a simulated clock and network. The same seed gives the same run.
 import random
-import ./actions { Action, KeptAction }
+import ./actions { Action }
 import ./board { Board }
 import ./client { Client, Notice, can_hear, is_among, queued_calls, says_if_cancelled }
 import ./commands { Call, Id }
@@ -12,7 +12,6 @@ import ./screen
 import ./server { Server }
 
 pub const server_name = "server"
-const not_running = "the app isn't running"
 
 // A node that's down has only what it saved.
 pub type Node<Running, Disk> = up(Running) | down(Disk)
@@ -136,66 +135,38 @@ pub fn World.log(self) -> [Decision] {
   }
 }
 
-// A user gives a command.
+// A user takes a step. One that their client refuses changes nothing.
 pub fn World.act(edit self, name: Str, action: Action) {
   claim @is_set_up_like(old self)
 
-  label = action.label()
   :up(running) = edit @devices[name].client else {
-    @record(name, :refused(label, not_running))
+    @record(name, :refused(action.label(), "the app isn't running"))
     return
   }
 
   proof client.log_is_behind(running.saved, log_of(@server))
-  call = running.submit(action.resolve(running.view), label) catch reason {
-    @record(name, :refused(label, "{reason}"))
-    return
-  }
-
-  @record(name, :queued(call))
-  @show_and_send(name, [call])
-}
-
-// A user deals with the work that their client has kept.
-pub fn World.act_on_kept(edit self, name: Str, action: KeptAction) {
-  claim @is_set_up_like(old self)
-
-  :up(running) = edit @devices[name].client else {
-    @record(name, :refused(action.label(), not_running))
-    return
-  }
-
-  proof client.log_is_behind(running.saved, log_of(@server))
-  event: Event = match action {
-    :list => :listed(running.list_kept())
-    :discard(number) => :discarded(running.discard(number))
-    :retry(number, way) => :retried(Id { author: name, number }, way, running.retry(number, way))
+  match action {
+    :give(typed) => {
+      call = running.submit(typed.resolve(running.view), typed.label())
+      @record(name, :queued(call))
+      @show_and_send(name, [call])
+    }
+    // The server hears of a cancel with the client's next heartbeat.
+    :cancel(number) => {
+      running.cancel(number)
+      @draw(name)
+    }
+    :list_kept => @record(name, :listed(running.list_kept()))
+    :discard(number) => @record(name, :discarded(running.discard(number)))
+    :retry(number, way) => {
+      outcomes = running.retry(number, way)
+      calls = queued_calls(outcomes)
+      @record(name, :retried(Id { author: name, number }, way, outcomes))
+      if not calls.is_empty() { @show_and_send(name, calls) }
+    }
   } catch refusal {
-    :refused(action.label(), refusal.message)
+    @record(name, :refused(action.label(), "{refusal}"))
   }
-
-  calls: List<Call> = if event is :retried(_, _, outcomes) { queued_calls(outcomes) } else { [] }
-  @record(name, event)
-  if not calls.is_empty() { @show_and_send(name, calls) }
-}
-
-// A user takes back a pending command. The server hears of it with the client's next heartbeat.
-pub fn World.cancel(edit self, name: Str, number: Int) {
-  claim @is_set_up_like(old self)
-
-  label = "cancel {number}"
-  :up(running) = edit @devices[name].client else {
-    @record(name, :refused(label, not_running))
-    return
-  }
-
-  proof client.log_is_behind(running.saved, log_of(@server))
-  running.cancel(number) catch refusal {
-    @record(name, :refused(label, refusal.message))
-    return
-  }
-
-  @draw(name)
 }
 
 // Nothing that a user was told is cancelled ever takes effect.

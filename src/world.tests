@@ -7,13 +7,7 @@ fn World.transcript(edit self) -> List<Text> {
 }
 
 fn World.say(edit self, name: Str, line: Str) {
-  words = line.words().list()
-  if words is ["cancel", digits] {
-    return @cancel(name, digits.to_int() else panic("not a number"))
-  }
-
-  if actions.parse_kept_action(words) is some(action) { return @act_on_kept(name, action) }
-  @act(name, actions.parse(words) else panic("not an action"))
+  @act(name, actions.parse(line.words().list()) else panic("not an action"))
 }
 
 fn pair(faults: Faults = Faults {}, seed: Int = 0) -> World { World(["ann", "bob"], faults, seed) }

@@ -1,18 +1,13 @@
 // Taking back a command that hasn't been sent.
 part of client
 
-pub table CancelRefusal | message: Str {
-  not_pending           | "that command can't be cancelled"
-  already_sent          | "that command has already been sent"
-}
-
 // Takes back a pending command and those that depend on it, and keeps them. It's too late once the
 // command has been sent, as the server may then accept it whatever the client does.
 pub fn Client.cancel(edit self, number: Int) {
   claim if not any call in old @saved.pending { call.id.number == number } {
-    fails CancelRefusal.not_pending
+    fails Refusal.not_pending
   } else if not (old @saved.unsent).has(number) {
-    fails CancelRefusal.already_sent
+    fails Refusal.already_sent
   } else {
     succeeds
   }
@@ -21,8 +16,8 @@ pub fn Client.cancel(edit self, number: Int) {
   claim if succeeds { is_cancel_of(number, old @saved, @saved) } else { identical(self, old self) }
 
   at = @saved.pending.partition_point(call => call.id.number < number)
-  if @saved.pending.get(at)?.id.number != number { fail CancelRefusal.not_pending }
-  if not @saved.unsent.has(number) { fail CancelRefusal.already_sent }
+  if @saved.pending.get(at)?.id.number != number { fail Refusal.not_pending }
+  if not @saved.unsent.has(number) { fail Refusal.already_sent }
 
   @saved.set_aside(at, :cancelled)
   @view = replay(@saved.confirmed, @saved.pending)

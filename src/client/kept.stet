@@ -25,13 +25,6 @@ spec fn times_kept(call: Call, kept: Map<Int, Kept>) -> Int {
   kept.values().sum(work => times_in(work, call))
 }
 
-// Why a step that names kept work does nothing.
-pub table Refusal | message: Str {
-  not_kept        | "nothing is kept under that number"
-  wrong_way       | "that command can't be retried that way"
-  no_project      | "the project doesn't exist"
-}
-
 // Takes the pending command at this position out of the queue, with those that depend on it.
 // They're kept under its number, and its user gets one notice of them all.
 fn Disk.set_aside(edit self, at: Int, cause: Cause) {
