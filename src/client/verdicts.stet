@@ -23,6 +23,7 @@ pub fn Client.receive(edit self, patch: Patch) {
   // With the claims on Disk, this says what leaves the queue and what's reported.
   claim @saved.heard == old @saved.heard + news(patch, old @saved.version)
   claim @saved.name == old @saved.name and @saved.given == old @saved.given
+  claim @saved.all_cancels == old @saved.all_cancels
   claim @saved.shown == old @saved.shown and (old @saved.notices).is_prefix_of(@saved.notices)
   claim @saved.version
     == if patch.from <= old @saved.version {
@@ -36,6 +37,7 @@ pub fn Client.receive(edit self, patch: Patch) {
 
   for at in seen..patch.decisions.size {
     invariant @saved.heard == old @saved.heard + patch.decisions[seen..at]
+    invariant @saved.all_cancels == old @saved.all_cancels
     invariant (old @saved.notices).is_prefix_of(@saved.notices)
 
     @saved.learn(patch.decisions[at])
@@ -51,6 +53,7 @@ fn Disk.learn(edit self, decision: Decision) {
     and is_answer(@heard, decision, @name, @given, @all_cancels)
 
   claim @heard == old @heard + [decision] and @name == old @name and @given == old @given
+  claim @all_cancels == old @all_cancels
 
   // An accepted command leaves the queue and is reported, and others' verdicts leave the queue
   // alone.
