@@ -193,7 +193,9 @@ fn renew(command: Command, way: Way<Id>, stand_ins: StandIns, view: Board) -> Co
 
   match command {
     :create_project(name) => :create_project(name_for(way, name))
-    :delete_project(project) => :delete_project(latest_remake(project, stand_ins))
+    // Its user only meant to delete what they made, and that will never exist once they've put
+    // their work into another project.
+    :delete_project(project) => :delete_project(latest(project, stand_ins, only_remakes: true))
     :add_task(project, title) =>
       :add_task(destination(way, project, stand_ins), name_for(way, title))
     :assign(task, person) => :assign(locate(task, stand_ins, view), person)

@@ -14,49 +14,35 @@ fn StandIn.id(self) -> Id {
   }
 }
 
-// A stand-in may have been rejected and replaced in its turn. It was on the screen when it took its
-// place, and nothing that's been replaced ever is, so they can't go round in a circle.
-fn latest(id: Id, stand_ins: StandIns) -> Id {
-  claim is_latest(result, id, stand_ins)
+// Follows the chain of what took this thing's place, since a stand-in may have been rejected and
+// replaced in its turn. With `only_remakes`, it fails if `into` came anywhere in that chain.
+//
+// A stand-in was on the screen when it took its place, and nothing that's been replaced ever is, so
+// the chain can't go round in a circle.
+fn latest(id: Id, stand_ins: StandIns, only_remakes: Bool = false) -> Id {
+  claim fails == (only_remakes and was_merged(id, stand_ins))
+  claim if succeeds { is_latest(result, id, stand_ins) }
+  claim if succeeds and only_remakes { result == id or is_remake(result, stand_ins) }
 
   var current = id
   spec var hops = Hops { count: 0 }
   while stand_ins.get(current) is some(next) {
     invariant hops.count >= 0 and current == followed(id, stand_ins, hops)
+    invariant every earlier: Hops {
+      if only_remakes and 0 <= earlier.count < hops.count {
+        stand_ins.get(followed(id, stand_ins, earlier)) is some(:remade(_))
+      }
+    }
 
+    if only_remakes and next is :merged(_) { fail Reason.no_project }
     current = next.id()
     spec hops = Hops { count: hops.count + 1 }
   }
 
-  current
-}
-
-// What a delete of this project now means. Its user only meant to delete what they made, and that
-// will never exist once they've put their work into another project.
-fn latest_remake(project: Id, stand_ins: StandIns) -> Id {
-  claim succeeds == not was_merged(project, stand_ins)
-  claim if succeeds { is_latest(result, project, stand_ins) }
-  claim if succeeds { result == project or is_remake(result, stand_ins) }
-
-  var current = project
-  spec var hops = Hops { count: 0 }
-  while stand_ins.get(current) is some(next) {
-    invariant hops.count >= 0 and current == followed(project, stand_ins, hops)
-    invariant every earlier: Hops {
-      if 0 <= earlier.count < hops.count {
-        stand_ins.get(followed(project, stand_ins, earlier)) is some(:remade(_))
-      }
-    }
-
-    :remade(remake) = next else fail Reason.no_project
-    current = remake
-    spec hops = Hops { count: hops.count + 1 }
-  }
-
   prove every later: Hops {
-    if later.count >= hops.count { followed(project, stand_ins, later) == current }
+    if later.count >= hops.count { followed(id, stand_ins, later) == current }
   } by {
-    stays_at_the_end(project, stand_ins, hops, later)
+    stays_at_the_end(id, stand_ins, hops, later)
   }
 
   current
