@@ -36,6 +36,9 @@ pub spec fn depends_on(command: Command, creation: Id) -> Bool {
   }
 }
 
+// This could search `needs()`, but each rejection or cancel asks it of the whole queue, and
+// building those lists makes a run with a deep queue about a tenth slower. Their claims keep the
+// two in step.
 pub fn Command.needs_any(self, creations: Set<Id>) -> Bool {
   claim result == any creation in creations { depends_on(self, creation) }
 

@@ -1,7 +1,7 @@
 // How a board looks to a user: one row for each project, and one for each task.
 import ./board { Board, Task }
 
-pub fn task_path(board: Board, task: Task) -> Text { "{board.projects[task.project]}/{task.title}" }
+fn task_path(board: Board, task: Task) -> Text { "{board.projects[task.project]}/{task.title}" }
 
 fn task_row(board: Board, task: Task) -> Text {
   path = task_path(board, task)

@@ -405,7 +405,8 @@ fn World.crash(edit self, name: Str) {
   @record(name, :crashed)
 }
 
-// Crashes a server that's up, or restarts one that's down, without copying its log.
+// Crashes a server that's up, or restarts one that's down, without copying its log. The empty
+// server is a placeholder, which fills the node while the real one is moved out.
 fn flip_server(edit node: Node<Server, server.Disk>) {
   node = match replace(edit node, :up(Server())) {
     :up(running) => :down(running.crash())
@@ -413,7 +414,8 @@ fn flip_server(edit node: Node<Server, server.Disk>) {
   }
 }
 
-// Does the same for a client, without copying its kept work.
+// Does the same for a client, without copying its kept work. The nameless client is a placeholder
+// too, which nothing else ever sees.
 fn flip_client(edit node: Node<Client, client.Disk>) {
   node = match replace(edit node, :up(Client(""))) {
     :up(running) => :down(running.crash())

@@ -48,9 +48,9 @@ pub fn Client.retry(edit self, number: Int, way: Way<Name>) -> List<Outcome> {
 
   claim @saved.discarded == old @saved.discarded
 
-  // Retrying never lets a delete say that its user saw more than they first did.
+  // Retrying never counts as seeing who finished a task. It does count as seeing where the task is.
   claim if succeeds {
-    every outcome in result { sees_nothing_new(outcome) }
+    every outcome in result { keeps_seen_done_by(outcome) }
   }
 
   // Whatever has been put in whose place, a delete never passes to someone else's project.
@@ -71,7 +71,7 @@ pub fn Client.retry(edit self, number: Int, way: Way<Name>) -> List<Outcome> {
 
     invariant @saved.given == old @saved.given + queued_in(outcomes)
     invariant only_adds_unsent(old @saved, @saved)
-    invariant every outcome in outcomes { sees_nothing_new(outcome) }
+    invariant every outcome in outcomes { keeps_seen_done_by(outcome) }
     invariant every outcome in outcomes { spares_others_projects(outcome) }
 
     if call.command.needs().filter_map(id => held.get(id)).min() is some(at) {
@@ -92,7 +92,7 @@ pub fn Client.retry(edit self, number: Int, way: Way<Name>) -> List<Outcome> {
   outcomes
 }
 
-spec fn sees_nothing_new(outcome: Outcome) -> Bool {
+spec fn keeps_seen_done_by(outcome: Outcome) -> Bool {
   if outcome is :queued(call, original) and call.command is :delete_task(_, seen_done_by) {
     original.command is :delete_task(_, seen_at_first) and seen_done_by == seen_at_first
   }
@@ -184,7 +184,8 @@ fn Client.give_again(edit self, original: Call, way: Way<Id>) -> Outcome {
 }
 
 // The command that means on this screen what a kept one did when it was given. It goes by ids, and
-// never by names. A delete still says what its user saw when they first gave it.
+// never by names. A delete still says who had finished its task when its user first gave it, but
+// goes by the project that the task is in now.
 fn renew(command: Command, way: Way<Id>, stand_ins: StandIns, view: Board) -> Command {
   claim if succeeds { is_renewal(result, command, way, stand_ins, view) }
   claim if succeeds and result is :delete_project(project) {

@@ -48,8 +48,11 @@ fn latest(id: Id, stand_ins: StandIns, only_remakes: Bool = false) -> Id {
   current
 }
 
+// A number of links in a chain. `any n: Int` only covers 64 bits, and nothing shows that a chain is
+// that short, but an Int inside a `spec data` has no limit.
 spec data Hops { count: Int }
 
+// Where the chain has got to after this many links, or its end if it has fewer.
 spec fn followed(id: Id, stand_ins: StandIns, hops: Hops) -> Id {
   decreases hops.count
 

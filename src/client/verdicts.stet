@@ -101,6 +101,8 @@ fn Disk.learn(edit self, decision: Decision) {
 
 // The server decides a client's commands in order, so a verdict is always for the oldest.
 fn remove_oldest(edit calls: List<Call>, id: Id) -> Call {
+  // The `proved require` makes each caller prove this. It never runs and removes no guard, so the
+  // plain one is what lets the body do without its own.
   require calls.size > 0 and calls[0].id == id
   proved require calls.size > 0 and calls[0].id == id
 
