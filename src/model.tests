@@ -1,5 +1,5 @@
-// A slow, plain model of the rules in NOTES.md, which follows a run by its events. It calls none of
-// the program's rules, and has no queues, messages or crashes of its own.
+// A slow, plain model of the rules in README.md and NOTES.md, which follows a run by its events. It
+// calls none of the program's rules, and has no queues, messages or crashes of its own.
 import ./actions { Name, Way }
 import ./board { Reason }
 import ./client { Kept }
@@ -46,16 +46,8 @@ fn named_ids(command: Command) -> List<Id> {
   }
 }
 
-// That a deleted task is somewhere else is the last reason to give.
+// The first reason why the command can't be carried out, if there is one.
 fn Model.objection(self, items: [Item], call: Call) -> Reason? {
-  if @objection_anywhere(items, call) is some(reason) { return reason }
-
-  :delete_task(target, _) = call.command else return none
-  project = try item_with(items, target.id).parent
-  if project == target.seen_in { none } else { :moved_to(item_with(items, project).name) }
-}
-
-fn Model.objection_anywhere(self, items: [Item], call: Call) -> Reason? {
   for position, id in needed_ids(call.command) {
     if not items.any(item => item.id == id) {
       is_project = position == 1 or call.command is :delete_project(_) | :add_task(_, _)
@@ -68,23 +60,26 @@ fn Model.objection_anywhere(self, items: [Item], call: Call) -> Reason? {
     :add_task(project, title) => clash(items, project, title)
     :move(task, project) => clash(items, project, item_with(items, task.id).name)
     :delete_project(id) => if items.any(item => item.parent == id) { :has_tasks } else { none }
-    :assign(target, _) | :release(target) | :finish(target) | :delete_task(target, _) => {
+    :assign(target, _) => {
       task = item_with(items, target.id)
-      holder = task.holder else {
-        return if call.command is :release(_) | :finish(_) { :not_assigned } else { none }
+      holder = try task.holder
+      if task.is_done { :finished_by(holder) } else { :assigned_to(holder) }
+    }
+    :release(target) | :finish(target) => {
+      task = item_with(items, target.id)
+      holder = task.holder else return :not_assigned
+      if task.is_done { return :finished_by(holder) }
+      if holder == call.id.author { none } else { :assigned_to(holder) }
+    }
+    :delete_task(target, _) => {
+      task = item_with(items, target.id)
+      if task.holder is some(holder) and holder != call.id.author {
+        if not task.is_done { return :assigned_to(holder) }
+        if not @seen[call.id].ends_with("(done by {holder})") { return :finished_by(holder) }
       }
 
-      if task.is_done {
-        may_delete = call.label.starts_with("delete ")
-          and (holder == call.id.author or @seen[call.id].ends_with("(done by {holder})"))
-        return if may_delete { none } else { :finished_by(holder) }
-      }
-
-      if call.command is :assign(_, _) or holder != call.id.author {
-        :assigned_to(holder)
-      } else {
-        none
-      }
+      project = try task.parent
+      if project == target.seen_in { none } else { :moved_to(item_with(items, project).name) }
     }
   }
 }

@@ -68,19 +68,6 @@ test "a client's command is never lost in the line of clients, whatever they're 
   }
 }
 
-table Line | content: Str {
-  blank    | ""
-  comment  | "# settle"
-  step     | "settle"
-  wrong    | "shout"
-}
-
-table LineEnd | content: Str {
-  lf          | "\n"
-  cr_lf       | "\r\n"
-  cr          | "\r"
-}
-
 test "a kept command's number is from 1 to 4294967295" {
   expect parse("clients ann\nann: discard 01\nann: discard 4294967295").steps
     == [:act("ann", :discard(1)), :act("ann", :discard(4294967295))]
@@ -96,6 +83,19 @@ test "a cancel has a number from 1 to 4294967295, and nothing else" {
   rest = each("", "0", "4294967296", "-1", "+1", "ann#1", "1 2", "1 as P")
   expect mistake("clients ann\nann: cancel {rest}") == (2, :bad_cancel)
   expect mistake("clients ann\nbob: cancel 1") == (2, :unknown_client)
+}
+
+table Line | content: Str {
+  blank    | ""
+  comment  | "# settle"
+  step     | "settle"
+  wrong    | "shout"
+}
+
+table LineEnd | content: Str {
+  lf          | "\n"
+  cr_lf       | "\r\n"
+  cr          | "\r"
 }
 
 test "every line is read and counted, whatever ends it" (lines: List<(LineEnd, Line)>) {
