@@ -26,7 +26,8 @@ spec fn times_kept(call: Call, kept: Map<Int, Kept>) -> Int {
 }
 
 // Takes the pending command at this position out of the queue, with those that depend on it.
-// They're kept under its number, and its user gets one notice of them all.
+// They're kept under its number, and its user gets one notice of them all. The cause is saved in
+// the same transaction, as a decision that has arrived or as a cancel to send.
 fn Disk.set_aside(edit self, at: Int, cause: Cause) {
   proved require 0 <= at < @pending.size
 

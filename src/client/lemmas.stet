@@ -114,8 +114,7 @@ proof fn none_is_lost(
   prove every call in saved.pending { not saved.withdrawn.has(call) }
 }
 
-// Once a root's dependents have joined the withdrawn commands, the server will withdraw all of
-// them.
+// The server will withdraw each of the withdrawn commands, now that the dependents are among them.
 proof fn all_are_cut_off(
   saved: Disk,
   root: Call,
