@@ -81,6 +81,8 @@ fn Disk.learn(edit self, decision: Decision) {
   }
 
   if decision.id.author == @name and decision.verdict is :rejected(reason) {
+    // The prover can do without this, but then searches long.
+    proof leaves_the_others(@pending, 0)
     return @set_aside(0, :refused(reason))
   }
 
